@@ -1,0 +1,19 @@
+# Notes
+
+## Open questions about the spec
+- **How does the wind choose a passage?** The crown may take any passage that leads farther in the
+  direction that the wind blows. Where there is none, an eddy may carry it along any passage of its
+  island, since the spec says that it moves *every* night.
+- **How slow is a slow boat?** Each day it sails at most one passage, in any wind, and then searches
+  the island that it's at. Both boats start from one harbor.
+- **Are the days allowed always a week?** They are from archipelago 10 on. The first nine are smaller
+  and allow three to six days, because a whole week would make them trivial.
+
+## Rules that must always hold
+1. The shaded islands are exactly those that the crown could have reached without being found.
+2. I win when my plan leaves the crown nowhere to be, and never by luck.
+3. The crown hops along a marked passage every night. It never rests, and is never lost at sea.
+4. When my plan fails, I'm shown a legal series of hops that escapes it.
+5. Every archipelago has a sure capture within the days allowed.
+6. No boat sails more than one passage a day, and no plan runs past the days allowed.
+7. A hint never leads me astray.
