@@ -1,0 +1,107 @@
+// The islands, the passages between them, and where a wind can carry the crown.
+
+// An island's position in its chart's list of spots.
+pub type Island = Int
+
+// Where an island lies, measured from the northwest corner of the chart.
+pub data Spot { east: Int, south: Int }
+
+// A passage can be used in both directions.
+pub type Passage = (Island, Island)
+
+// A wind is named for the direction that it blows toward.
+pub type Wind = north | east | south | west
+
+pub fn Wind.blows_toward(self, from: Spot, to: Spot) -> Bool {
+  match self {
+    :north => to.south < from.south
+    :east => to.east > from.east
+    :south => to.south > from.south
+    :west => to.east < from.east
+  }
+}
+
+pub type Chart { pub readonly spots: List<Spot>, pub readonly passages: List<Passage> }
+  // A passage joins two different islands.
+  claim every passage in @passages {
+    0 <= passage.0 < @spots.size and 0 <= passage.1 < @spots.size and passage.0 != passage.1
+  }
+  // No island is cut off.
+  claim every island in 0..@spots.size {
+    any passage in @passages { passage.0 == island or passage.1 == island }
+  }
+
+// Starts a chart with two islands and the passage between them.
+pub fn Chart.new(first: Spot, second: Spot) -> Chart {
+  Chart { spots: [first, second], passages: [(0, 1)] }
+}
+
+// Adds an island, along with a passage that leads to it from `neighbor`.
+pub fn Chart.add_island(edit self, spot: Spot, neighbor: Island) {
+  require @has(neighbor)
+
+  @passages.push((neighbor, @spots.size))
+  @spots.push(spot)
+}
+
+pub fn Chart.add_passage(edit self, from: Island, to: Island) {
+  require @has(from), @has(to), from != to
+
+  @passages.push((from, to))
+}
+
+pub fn Chart.has(self, island: Island) -> Bool { 0 <= island < @spots.size }
+
+pub fn Chart.islands(self) -> List<Island> {
+  claim every island: Island { result.has(island) == @has(island) }
+
+  List.filled_by(@spots.size, island => island)
+}
+
+pub fn Chart.joins(self, from: Island, to: Island) -> Bool {
+  @passages.has((from, to)) or @passages.has((to, from))
+}
+
+pub fn Chart.neighbors(self, from: Island) -> List<Island> {
+  claim every to: Island { result.has(to) == @joins(from, to) }
+  claim if @has(from) { not result.is_empty() }
+
+  neighbors = @islands().filter(to => @joins(from, to))
+  prove every passage in @passages {
+    (if passage.0 == from { neighbors.has(passage.1) })
+      and (if passage.1 == from { neighbors.has(passage.0) })
+  }
+
+  neighbors
+}
+
+// Returns the islands where the crown may land after a night of this wind.
+pub fn Chart.landings(self, wind: Wind, from: Island) -> List<Island> {
+  require @has(from)
+  claim every to: Island { result.has(to) == is_hop(self, wind, from, to) }
+
+  // The crown always has somewhere to go, and that's never where it already is.
+  claim not result.is_empty() and not result.has(from)
+
+  neighbors = @neighbors(from)
+  downwind = neighbors.filter(to => wind.blows_toward(@spots[from], @spots[to]))
+  if downwind.is_empty() { neighbors } else { downwind }
+}
+
+// The rule of the night: the crown takes a passage that leads downwind, or any passage if none
+// does.
+pub spec fn is_hop(chart: Chart, wind: Wind, from: Island, to: Island) -> Bool {
+  is_passage(chart, from, to)
+    and (leads_downwind(chart, wind, from, to)
+      or every other in 0..chart.spots.size { not leads_downwind(chart, wind, from, other) })
+}
+
+spec fn leads_downwind(chart: Chart, wind: Wind, from: Island, to: Island) -> Bool {
+  is_passage(chart, from, to) and wind.blows_toward(chart.spots[from], chart.spots[to])
+}
+
+pub spec fn is_passage(chart: Chart, from: Island, to: Island) -> Bool {
+  0 <= from < chart.spots.size
+    and 0 <= to < chart.spots.size
+    and (chart.passages.has((from, to)) or chart.passages.has((to, from)))
+}
