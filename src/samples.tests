@@ -1,5 +1,6 @@
 // Hand-made values that the tests of several modules share.
 import ./chart { Chart, Spot }
+import ./voyage { Archipelago, Boats, Voyage }
 
 pub const a = 0
 pub const b = 1
@@ -17,4 +18,12 @@ pub fn small_chart() -> Chart {
   small.add_island(Spot { east: 5, south: 1 }, c)
   small.add_passage(b, d)
   small
+}
+
+// Three days on the small chart, starting from B.
+pub fn small_voyage(plan: [(Int, Int)]) -> Voyage {
+  sea = Archipelago { chart: small_chart(), harbor: b, winds: [:east, :north, :west] }
+  var sailed = Voyage.new(sea)
+  for (first, second) in plan { sailed.sail(Boats { first, second }) }
+  sailed
 }
