@@ -88,6 +88,12 @@ pub fn Chart.landings(self, wind: Wind, from: Island) -> List<Island> {
   if downwind.is_empty() { neighbors } else { downwind }
 }
 
+pub fn Chart.can_hop(self, wind: Wind, from: Island, to: Island) -> Bool {
+  claim result == is_hop(self, wind, from, to)
+
+  @has(from) and @landings(wind, from).has(to)
+}
+
 // The rule of the night: the crown takes a passage that leads downwind, or any passage if none
 // does.
 pub spec fn is_hop(chart: Chart, wind: Wind, from: Island, to: Island) -> Bool {
