@@ -10,6 +10,19 @@ pub spec fn is_escape(sailed: Voyage, trail: [Island]) -> Bool {
     and every day in 0..trail.size - 1 { slips_away(sailed, day, trail[day], trail[day + 1]) }
 }
 
+// The trail gets past every day of the plan, and ends at this island.
+pub spec fn escapes_to(sailed: Voyage, trail: [Island], island: Island) -> Bool {
+  trail.size == sailed.plan.size + 1
+    and is_escape(sailed, trail)
+    and trail[sailed.plan.size] == island
+}
+
+pub spec fn is_sure_capture(sailed: Voyage) -> Bool {
+  every trail: [Island] {
+    if trail.size == sailed.plan.size + 1 { not is_escape(sailed, trail) }
+  }
+}
+
 spec fn slips_away(sailed: Voyage, day: Int, from: Island, to: Island) -> Bool {
   0 <= day < sailed.plan.size
     and from != sailed.plan[day].first
@@ -68,18 +81,82 @@ fn next_morning(sailed: Voyage, day: Size, shade: [Island]) -> List<Island> {
     result.has(to) == any from in shade { slips_away(sailed, day, from, to) }
   }
 
-  sea = sailed.sea
-  missed = shade.filter(island => not sailed.plan[day].are_at(island))
-  sea.chart.islands().filter(to => missed.any(from => sea.chart.can_hop(sea.winds[day], from, to)))
+  sailed.sea.chart.islands().filter(to => shade.any(from => can_slip(sailed, day, from, to)))
+}
+
+fn can_slip(sailed: Voyage, day: Size, from: Island, to: Island) -> Bool {
+  require day < sailed.plan.size
+  claim result == slips_away(sailed, day, from, to)
+
+  not sailed.plan[day].are_at(from) and sailed.sea.chart.can_hop(sailed.sea.winds[day], from, to)
+}
+
+// Returns one way for the crown to slip past the whole plan and end up at this shaded island.
+pub fn escape_to(sailed: Voyage, island: Island) -> List<Island> {
+  require shaded(sailed).has(island)
+
+  // No island is shaded needlessly. With the claim of `shaded`, this makes the shading exact.
+  claim escapes_to(sailed, result, island)
+  claim never panics
+  claim terminates
+
+  // Work backward, since each shaded island was reached from one that was shaded the day before.
+  days = sailed.plan.size
+  var trail = List.filled(days + 1, island)
+  for day in reverse 0..days {
+    invariant trail.size == days + 1 and trail[days] == island
+    invariant could_reach(sailed, day, trail[day])
+    invariant every later in day..days { slips_away(sailed, later, trail[later], trail[later + 1]) }
+
+    trail[day] = origin(sailed, day, trail[day + 1])
+  }
+
+  trail
+}
+
+// Returns an island where the crown could have hidden on this day, and then hopped to `to`.
+fn origin(sailed: Voyage, day: Size, to: Island) -> Island {
+  proved require could_reach(sailed, day + 1, to)
+  claim could_reach(sailed, day, result) and slips_away(sailed, day, result, to)
+
+  origins = shaded_on(sailed, day).filter(from => can_slip(sailed, day, from, to))
+  prove not origins.is_empty()
+  origins[0]
+}
+
+// Returns a way for the crown to slip past the whole plan, if there is one.
+pub fn escape(sailed: Voyage) -> List<Island>? {
+  claim if result is some(trail) {
+    trail.size == sailed.plan.size + 1 and is_escape(sailed, trail)
+  }
+
+  claim if result is none { is_sure_capture(sailed) }
+  claim (result is none) == shaded(sailed).is_empty()
+
+  escape_to(sailed, try shaded(sailed).first())
 }
 
 pub fn is_caught(sailed: Voyage) -> Bool {
   // A win takes no luck: however the crown hops, it doesn't escape.
-  claim if result {
-    every trail: [Island] {
-      if trail.size == sailed.plan.size + 1 { not is_escape(sailed, trail) }
-    }
+  claim result == is_sure_capture(sailed)
+
+  escape(sailed) is none
+}
+
+// The wind alone never wins: a plan wins only by searching all that was shaded on its last morning.
+pub proof fn crown_is_never_lost_at_sea(sailed: Voyage, island: Island) {
+  require sailed.plan.size > 0
+
+  spec last = sailed.plan.size - 1
+  claim if is_caught(sailed) and shaded_on(sailed, last).has(island) {
+    sailed.plan[last].are_at(island)
   }
 
-  shaded(sailed).is_empty()
+  if sailed.sea.chart.has(island) {
+    landing = sailed.sea.chart.landings(sailed.sea.winds[last], island)[0]
+    prove is_hop(sailed.sea.chart, sailed.sea.winds[last], island, landing)
+    prove if could_reach(sailed, last, island) and slips_away(sailed, last, island, landing) {
+      could_reach(sailed, last + 1, landing)
+    }
+  }
 }

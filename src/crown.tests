@@ -17,3 +17,13 @@ test "the crown can pass a boat that sails the other way" {
   // It leaves B for A in the night, and the first boat then leaves A for B.
   expect shaded(small_voyage([(a, c), (a, c), (b, c)])) == [a, b, d]
 }
+
+test "an escape dodges each day's search" {
+  expect escape_to(small_voyage([]), d) == [d]
+  expect escape_to(small_voyage([(a, c), (a, c), (b, c)]), a) == [d, b, d, a]
+}
+
+test "only a plan that fails has an escape" {
+  expect escape(small_voyage([(a, c), (b, c)])) is none
+  expect escape(small_voyage([(a, c), (a, c)])) is some([3, 1, 0])
+}
