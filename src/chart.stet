@@ -91,7 +91,7 @@ pub fn Chart.landings(self, wind: Wind, from: Island) -> List<Island> {
 pub fn Chart.can_hop(self, wind: Wind, from: Island, to: Island) -> Bool {
   claim result == is_hop(self, wind, from, to)
 
-  @has(from) and @landings(wind, from).has(to)
+  @joins(from, to) and @landings(wind, from).has(to)
 }
 
 // The rule of the night: the crown takes a passage that leads downwind, or any passage if none
