@@ -1,0 +1,89 @@
+// Makes the numbered archipelagos. A number always gives the same one.
+import random { Rng }
+import ./chart { Chart, Passage, Spot, Wind }
+import ./crown { is_sure_capture }
+import ./solver
+import ./voyage { Archipelago, Voyage }
+
+pub type Number = Int where it >= 1
+
+// The puzzle's archipelago is the one that its answer sails in.
+pub type Puzzle { pub readonly number: Number, pub readonly answer: Voyage }
+  // Every archipelago has a sure capture within the days allowed.
+  claim is_sure_capture(@answer)
+
+// `loops` is how many passages there are beyond those that it takes to connect the islands.
+type Recipe { islands: Int, loops: Size, days: Size }
+
+table recipe_for(number: Number) -> Recipe {
+  1     => Recipe { islands: 6, loops: 1, days: 3 }
+  2..=3 => Recipe { islands: 8, loops: 2, days: 4 }
+  4..=6 => Recipe { islands: 10, loops: 3, days: 5 }
+  7..=9 => Recipe { islands: 12, loops: 3, days: 6 }
+  else  => Recipe { islands: 15, loops: 4, days: 7 }
+}
+
+// Islands lie on a grid of triangles, so passages never cross. These are the steps to the six spots
+// around one.
+const steps = [(2, 0), (-2, 0), (1, 1), (-1, 1), (1, -1), (-1, -1)]
+const grid_columns = 14
+const grid_rows = 4
+
+pub fn Puzzle.new(number: Number) -> Puzzle {
+  recipe = recipe_for(number)
+  var rng = random.new(number)
+  loop {
+    sea = Archipelago {
+      chart: draw_chart(edit rng, recipe),
+      harbor: rng.below(recipe.islands),
+      winds: draw_winds(edit rng, recipe.days),
+    }
+
+    // An archipelago that leaves a day to spare is too easy.
+    if solver.finish(Voyage.new(sea)) is some(answer) and answer.days_left() == 0 {
+      return Puzzle { number, answer }
+    }
+  }
+}
+
+// Grows a chart outward from the middle of the grid, and then closes some loops.
+fn draw_chart(edit rng: Rng, recipe: Recipe) -> Chart {
+  var drawn = Chart.new(Spot { east: 6, south: 1 }, Spot { east: 7, south: 2 })
+  while drawn.spots.size < recipe.islands {
+    neighbor = rng.below(drawn.spots.size)
+    from = drawn.spots[neighbor]
+    (east, south) = steps[rng.below(steps.size)]
+    spot = Spot { east: from.east + east, south: from.south + south }
+    is_on_grid = 0 <= spot.east < grid_columns and 0 <= spot.south < grid_rows
+    if is_on_grid and not drawn.spots.has(spot) { drawn.add_island(spot, neighbor) }
+  }
+
+  for (from, to) in rng.sample(unmarked_passages(drawn), recipe.loops) {
+    drawn.add_passage(from, to)
+  }
+
+  drawn
+}
+
+fn unmarked_passages(drawn: Chart) -> List<Passage> {
+  var unmarked = List<Passage>()
+  for to, end in drawn.spots {
+    for from, start in drawn.spots[..to] {
+      is_adjacent = steps.has((end.east - start.east, end.south - start.south))
+      if is_adjacent and not drawn.joins(from, to) { unmarked.push((from, to)) }
+    }
+  }
+
+  unmarked
+}
+
+// The wind shifts every night.
+fn draw_winds(edit rng: Rng, nights: Size) -> List<Wind> {
+  var winds = List<Wind>()
+  while winds.size < nights {
+    wind = Wind.all[rng.below(Wind.all.size)]
+    if winds.last() != wind { winds.push(wind) }
+  }
+
+  winds
+}
