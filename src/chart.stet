@@ -21,34 +21,12 @@ pub fn Wind.blows_toward(self, from: Spot, to: Spot) -> Bool {
   }
 }
 
-pub type Chart { pub readonly spots: List<Spot>, pub readonly passages: List<Passage> }
-  // A passage joins two different islands.
-  claim every passage in @passages {
-    0 <= passage.0 < @spots.size and 0 <= passage.1 < @spots.size and passage.0 != passage.1
-  }
-  // No island is cut off.
-  claim every island in 0..@spots.size {
-    any passage in @passages { passage.0 == island or passage.1 == island }
-  }
-
-// Starts a chart with two islands and the passage between them.
-pub fn Chart.new(first: Spot, second: Spot) -> Chart {
-  Chart { spots: [first, second], passages: [(0, 1)] }
-}
-
-// Adds an island, along with a passage that leads to it from `neighbor`.
-pub fn Chart.add_island(edit self, spot: Spot, neighbor: Island) {
-  require @has(neighbor)
-
-  @passages.push((neighbor, @spots.size))
-  @spots.push(spot)
-}
-
-pub fn Chart.add_passage(edit self, from: Island, to: Island) {
-  require @has(from), @has(to), from != to
-
-  @passages.push((from, to))
-}
+// A passage joins two different islands, and no island is cut off.
+pub data Chart { spots: List<Spot>, passages: List<Passage> }
+  where passages.all(((from, to)) => 0 <= from < spots.size and 0 <= to < spots.size and from != to)
+    and every island in 0..spots.size {
+      passages.any(((from, to)) => from == island or to == island)
+    }
 
 pub fn Chart.has(self, island: Island) -> Bool { 0 <= island < @spots.size }
 

@@ -1,6 +1,6 @@
 // Makes the numbered archipelagos. A number always gives the same one.
 import random { Rng }
-import ./chart { Chart, Passage, Spot, Wind }
+import ./chart { Chart, Island, Spot, Wind }
 import ./crown { is_sure_capture }
 import ./solver
 import ./voyage { Archipelago, Voyage }
@@ -29,6 +29,9 @@ const steps = [(2, 0), (-2, 0), (1, 1), (-1, 1), (1, -1), (-1, -1)]
 const grid_columns = 14
 const grid_rows = 4
 
+// A passage between spots that haven't been numbered yet. The older spot comes first.
+type Link = (Spot, Spot)
+
 pub fn Puzzle.new(number: Number) -> Puzzle {
   recipe = recipe_for(number)
   var rng = random.new(number)
@@ -48,33 +51,39 @@ pub fn Puzzle.new(number: Number) -> Puzzle {
 
 // Grows a chart outward from the middle of the grid, and then closes some loops.
 fn draw_chart(edit rng: Rng, recipe: Recipe) -> Chart {
-  var drawn = Chart.new(Spot { east: 6, south: 1 }, Spot { east: 7, south: 2 })
-  while drawn.spots.size < recipe.islands {
-    neighbor = rng.below(drawn.spots.size)
-    from = drawn.spots[neighbor]
+  var spots: List<Spot> = [Spot { east: 6, south: 1 }], links = List<Link>()
+  while spots.size < recipe.islands {
+    from = spots[rng.below(spots.size)]
     (east, south) = steps[rng.below(steps.size)]
-    spot = Spot { east: from.east + east, south: from.south + south }
-    is_on_grid = 0 <= spot.east < grid_columns and 0 <= spot.south < grid_rows
-    if is_on_grid and not drawn.spots.has(spot) { drawn.add_island(spot, neighbor) }
-  }
-
-  for (from, to) in rng.sample(unmarked_passages(drawn), recipe.loops) {
-    drawn.add_passage(from, to)
-  }
-
-  drawn
-}
-
-fn unmarked_passages(drawn: Chart) -> List<Passage> {
-  var unmarked = List<Passage>()
-  for to, end in drawn.spots {
-    for from, start in drawn.spots[..to] {
-      is_adjacent = steps.has((end.east - start.east, end.south - start.south))
-      if is_adjacent and not drawn.joins(from, to) { unmarked.push((from, to)) }
+    to = Spot { east: from.east + east, south: from.south + south }
+    if 0 <= to.east < grid_columns and 0 <= to.south < grid_rows and not spots.has(to) {
+      spots.push(to)
+      links.push((from, to))
     }
   }
 
-  unmarked
+  links += rng.sample(unused_links(spots, links), recipe.loops)
+
+  // In reading order, an island's letter is easy to find on the chart.
+  spots.sort_by(spot => (spot.south, spot.east))
+  passages = links.map(((from, to)) => (island_at(spots, from), island_at(spots, to)))
+  Chart { spots, passages }
+}
+
+fn island_at(spots: [Spot], spot: Spot) -> Island {
+  spots.find(spot) else panic("a link ends where there's no island")
+}
+
+fn unused_links(spots: [Spot], links: [Link]) -> List<Link> {
+  var unused = List<Link>()
+  for index, to in spots {
+    for from in spots[..index] {
+      is_adjacent = steps.has((to.east - from.east, to.south - from.south))
+      if is_adjacent and not links.has((from, to)) { unused.push((from, to)) }
+    }
+  }
+
+  unused
 }
 
 // The wind shifts every night.

@@ -12,12 +12,8 @@ pub const e = 4
 //    \ /     \
 //     D       E
 pub fn small_chart() -> Chart {
-  var small = Chart.new(Spot { east: 0, south: 0 }, Spot { east: 2, south: 0 })
-  small.add_island(Spot { east: 4, south: 0 }, b)
-  small.add_island(Spot { east: 1, south: 1 }, a)
-  small.add_island(Spot { east: 5, south: 1 }, c)
-  small.add_passage(b, d)
-  small
+  spots = [(0, 0), (2, 0), (4, 0), (1, 1), (5, 1)].map(((east, south)) => Spot { east, south })
+  Chart { spots, passages: [(a, b), (b, c), (a, d), (b, d), (c, e)] }
 }
 
 // Three days on the small chart, starting from B.

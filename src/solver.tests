@@ -37,12 +37,15 @@ fn fewest_days(sailed: Voyage) -> Int? {
 // Up to eight islands, which may lie anywhere, even on top of each other, and up to four days.
 fn scrambled_voyage(seed: Int) -> Voyage {
   var rng = random.new(seed)
-  var waters = Chart.new(Spot { east: 1, south: 1 }, Spot { east: 2, south: 1 })
-  for count in 2..rng.between(2, 8) {
-    waters.add_island(Spot { east: rng.below(4), south: rng.below(4) }, rng.below(count))
-    if rng.chance(0.3) { waters.add_passage(count, rng.below(count)) }
+  count = rng.between(2, 8)
+  spots = List.filled_by(count, _ => Spot { east: rng.below(4), south: rng.below(4) })
+  var passages = List<chart.Passage>()
+  for island in 1..count {
+    passages.push((rng.below(island), island))
+    if rng.chance(0.3) { passages.push((island, rng.below(island))) }
   }
 
+  waters = Chart { spots, passages }
   days = rng.between(1, 4)
   winds = List.filled_by(days, _ => Wind.all[rng.below(4)])
   Voyage.new(Archipelago { chart: waters, harbor: rng.below(waters.spots.size), winds })
