@@ -1,0 +1,53 @@
+// Reads a line that the player typed.
+import ./chart { Island }
+import ./puzzle { Number }
+import ./voyage { Boats }
+
+pub type DayCount = Int where it >= 1
+
+pub type Command =
+  | sail(days: List<Boats>)
+  | undo(DayCount)
+  | restart
+  | chart
+  | winds
+  | next
+  | visit(Number)
+  | help
+  | quit
+
+// No command is two letters long, since those name the islands of a day's search.
+pub fn parse(line: Str) -> Command? {
+  plain = line.lower_ascii().replace(",", " ")
+  words = plain.words().list()
+  match words {
+    [] | ["chart"] => :chart
+    ["undo" | "u"] => :undo(1)
+    ["undo" | "u", count] => :undo(try DayCount.of(try count.to_int()))
+    ["restart"] => :restart
+    ["winds"] => :winds
+    ["next"] => :next
+    ["visit", number] => :visit(try Number.of(try number.to_int()))
+    ["help" | "?"] => :help
+    ["quit" | "q"] => :quit
+    else => :sail(try parse_days(words))
+  }
+}
+
+// Each day is two letters, written together or apart.
+fn parse_days(words: [Str]) -> List<Boats>? {
+  var days = List<Boats>(), day = ""
+  for word in words {
+    day += word
+    if day.size == 2 {
+      days.push(Boats { first: try parse_island(day[0]), second: try parse_island(day[1]) })
+      day.clear()
+    }
+  }
+
+  if day.is_empty() { days } else { none }
+}
+
+fn parse_island(letter: u8) -> Island? {
+  if letter is 'a'..='z' { Int(letter - 'a') } else { none }
+}

@@ -1,0 +1,28 @@
+import ./samples { a, b, c }
+
+test "a day is two letters, in either case, together or apart" {
+  expect parse(each("a c", "AC", " a,C\t")) == :sail([Boats { first: a, second: c }])
+}
+
+test "a line may hold several days" {
+  expect parse(each("ac bc", "A C, B C"))
+    == :sail([Boats { first: a, second: c }, Boats { first: b, second: c }])
+}
+
+test "commands are words" {
+  expect parse(each("", " ", "Chart")) == :chart
+  expect parse(each("undo", "u", "undo 1")) == :undo(1)
+  expect parse("undo 3") == :undo(3)
+  expect parse("visit 12") == :visit(12)
+  expect parse(each("help", "?")) == :help
+  expect parse(each("QUIT", "q")) == :quit
+}
+
+test "half a day, or a mistyped word, isn't read as a search" {
+  expect parse(each("a", "a b c", "a bc d", "udno", "a1", "é", "next please")) is none
+}
+
+test "a number has to be positive, and fit" {
+  number = each("0", "-1", "x", "9223372036854775808")
+  expect parse("{each("visit", "undo")} {number}") is none
+}
