@@ -53,6 +53,11 @@ pub fn Chart.neighbors(self, from: Island) -> List<Island> {
   neighbors
 }
 
+// Returns the islands that a boat at this one could search next.
+pub fn Chart.within_a_day(self, from: Island) -> List<Island> {
+  @islands().filter(to => to == from or @joins(from, to))
+}
+
 // Returns the islands where the crown may land after a night of this wind.
 pub fn Chart.landings(self, wind: Wind, from: Island) -> List<Island> {
   require @has(from)

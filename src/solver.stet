@@ -54,7 +54,7 @@ fn winning_days(frontier: Frontier) -> List<Boats>? {
 
 fn next_day(waters: Chart, wind: Wind, frontier: Frontier) -> Frontier {
   landings = waters.islands().map(island => shade_of(waters.landings(wind, island)))
-  in_reach = waters.islands().map(island => waters.neighbors(island) + [island])
+  in_reach = waters.islands().map(island => waters.within_a_day(island))
   var next: Frontier = Map()
   for from, courses in frontier {
     for first in in_reach[from.first] {

@@ -1,0 +1,138 @@
+// A session of play, which answers each command with some lines of text.
+import ./chart { Island }
+import ./command { Command, DayCount }
+import ./crown
+import ./picture { letter, letters }
+import ./puzzle { Number, Puzzle }
+import ./voyage { Boats, Refusal, Voyage }
+
+pub const rules = """
+  THE WINDBLOWN CROWN
+  The crown could be on any shaded island, ▒A▒, but not on a clear one, (A).
+  By day, boats 1 and 2 each sail one passage or stay, and search their island.
+  By night, the crown must hop along a passage that leads downwind, straight or
+  on a slant. Where none does, an eddy may carry it along any passage.
+  Leave it nowhere to be before the days run out.
+  """
+
+const commands = """
+  Commands:
+    A C       send boat 1 to A and boat 2 to C. For several days, type AC BC ...
+    undo [N]  take back the last day, or the last N
+    restart   take back the whole plan
+    chart     show the chart again
+    winds     list where the crown may hop from each island, night by night
+    next      go on to the next archipelago
+    visit N   go to archipelago N. From 10 on, they take a full week
+    help      show the rules and this list
+    quit      leave the game
+  """
+
+pub type Game { current: Puzzle, sailed: Voyage }
+  // The archipelago that's being played is the one that has a sure capture.
+  claim @sailed.sea == @current.answer.sea
+
+pub fn Game.new(number: Number) -> Game {
+  current = Puzzle.new(number)
+  Game { current, sailed: Voyage.new(current.answer.sea) }
+}
+
+pub fn Game.obey(edit self, order: Command) -> Text {
+  match order {
+    :sail(days) => @sail(days)
+    :undo(days) => @undo(days)
+    :restart => @rewind(0)
+    :chart => @view()
+    :winds if @sailed.days_left() == 0 => "No nights are left."
+    :winds => picture.forecast(@sailed)
+    :next => @visit(@current.number.checked_add(1) else return "This is the last archipelago.")
+    :visit(number) => @visit(number)
+    :help => "{rules}\n\n{commands}"
+    :quit => "Fair winds!"
+  }
+}
+
+fn Game.sail(edit self, days: [Boats]) -> Text {
+  // A line is taken whole or not at all.
+  claim @sailed.plan == old @sailed.plan or @sailed.plan == old @sailed.plan + days
+
+  var longer = @sailed
+  for boats in days {
+    longer.sail(boats) catch refusal { return "{explain(refusal, longer)} The plan is unchanged." }
+  }
+
+  @sailed = longer
+  @view()
+}
+
+fn explain(refusal: Refusal, sailed: Voyage) -> Text {
+  match refusal {
+    :out_of_days => "There are only {sailed.sea.winds.size} days."
+    :too_far(_, _, to) if not sailed.sea.chart.has(to) => "There is no island {letter(to)}."
+    :too_far(boat, from, to) => "On day {sailed.plan.size + 1}, boat {boat} has no passage from {letter(from)} to {letter(to)}."
+  }
+}
+
+fn Game.undo(edit self, days: DayCount) -> Text {
+  planned = @sailed.plan.size
+  if planned == 0 { return "There's nothing to undo." }
+  if days > planned {
+    return "The plan has only {planned.with_noun("day", "days")}."
+  }
+
+  @rewind(planned - days)
+}
+
+fn Game.rewind(edit self, days: Size) -> Text {
+  @sailed.rewind(days)
+  @view()
+}
+
+fn Game.visit(edit self, number: Number) -> Text {
+  self = Game.new(number)
+  @view()
+}
+
+pub fn Game.view(self) -> Text {
+  days = @sailed.sea.winds.size
+  time = if @sailed.days_left() > 0 {
+    "dawn of day {@sailed.plan.size + 1} of {days}"
+  } else {
+    "after {days} days and nights"
+  }
+
+  parts: List<Text> = [
+    "Archipelago {@current.number}, {time}",
+    picture.shaded_chart(@sailed),
+    standing(@sailed),
+  ]
+  parts.join("\n\n")
+}
+
+// Shows the logbook, and says whether the plan has won, has failed or needs another day.
+fn standing(sailed: Voyage) -> Text {
+  match crown.escape(sailed) {
+    none => """
+      {picture.logbook(sailed)}
+
+      The crown has nowhere left to be. Wherever it began, you have caught it!
+      Type next for another archipelago.
+      """
+    some(trail) if sailed.days_left() == 0 => """
+      {picture.logbook(sailed, trail)}
+
+      The crown can escape this plan: {letters(trail, " → ")}
+      Type undo or restart to try another way.
+      """
+    some(_) => """
+      {picture.logbook(sailed)}
+
+      Boat 1 can search {choices(sailed, sailed.boats().first)}.
+      Boat 2 can search {choices(sailed, sailed.boats().second)}. Where to?
+      """
+  }
+}
+
+fn choices(sailed: Voyage, from: Island) -> Text {
+  letters(sailed.sea.chart.within_a_day(from), " ")
+}
