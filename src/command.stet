@@ -11,6 +11,8 @@ pub type Command =
   | restart
   | chart
   | winds
+  | hint
+  | answer
   | next
   | visit(Number)
   | help
@@ -26,6 +28,8 @@ pub fn parse(line: Str) -> Command? {
     ["undo" | "u", count] => :undo(try DayCount.of(try count.to_int()))
     ["restart"] => :restart
     ["winds"] => :winds
+    ["hint"] => :hint
+    ["answer"] => :answer
     ["next"] => :next
     ["visit", number] => :visit(try Number.of(try number.to_int()))
     ["help" | "?"] => :help

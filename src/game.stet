@@ -2,6 +2,7 @@
 import ./chart { Island }
 import ./command { Command, DayCount }
 import ./crown
+import ./hint
 import ./picture { letter, letters }
 import ./puzzle { Number, Puzzle }
 import ./voyage { Boats, Refusal, Voyage }
@@ -22,6 +23,8 @@ const commands = """
     restart   take back the whole plan
     chart     show the chart again
     winds     list where the crown may hop from each island, night by night
+    hint      suggest the next day, or say where the plan went wrong
+    answer    give away a whole sure capture
     next      go on to the next archipelago
     visit N   go to archipelago N. From 10 on, they take a full week
     help      show the rules and this list
@@ -45,6 +48,8 @@ pub fn Game.obey(edit self, order: Command) -> Text {
     :chart => @view()
     :winds if @sailed.days_left() == 0 => "No nights are left."
     :winds => picture.forecast(@sailed)
+    :hint => hint.advice(@sailed)
+    :answer => @answer()
     :next => @visit(@current.number.checked_add(1) else return "This is the last archipelago.")
     :visit(number) => @visit(number)
     :help => "{rules}\n\n{commands}"
@@ -86,6 +91,11 @@ fn Game.undo(edit self, days: DayCount) -> Text {
 fn Game.rewind(edit self, days: Size) -> Text {
   @sailed.rewind(days)
   @view()
+}
+
+fn Game.answer(self) -> Text {
+  days = @current.answer.plan.map(boats => letters([boats.first, boats.second], ""))
+  "From day 1, this plan is a sure capture: {days.join(" ")}"
 }
 
 fn Game.visit(edit self, number: Number) -> Text {

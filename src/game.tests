@@ -54,3 +54,13 @@ test "the forecast ends with the last night" {
   expect reply("ed cd; winds").starts_with("  Night   3\n")
   expect reply("ed cd cf; winds") == "No nights are left."
 }
+
+test "the answer wins when it's typed in" {
+  number = each(1, 2, 4, 7, 10)
+  (_, plan) = reply("visit {number}; answer").cut(':')
+  expect reply("visit {number}; {plan else ""}").contains("you have caught it!")
+}
+
+test "asking for help leaves the plan alone" {
+  expect reply("ed; hint; answer; help; winds; chart") == reply("ed")
+}
