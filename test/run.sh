@@ -14,6 +14,10 @@ grep -q 'you have caught it' out
 grep -q 'There are only 3 days' out
 grep -q 'you have caught it' out
 
+# Archipelagos are drawn until one has a sure capture, so check that one always turns up.
+yes next | head -n 499 | "$PROGRAM" > out
+test "$(grep -c 'dawn of day 1' out)" = 500
+
 code=0
 "$PROGRAM" 0 < /dev/null 2> err || code=$?
 test "$code" = 2
