@@ -17,3 +17,16 @@
 5. Every archipelago has a sure capture within the days allowed.
 6. No boat sails more than one passage a day, and no plan runs past the days allowed.
 7. A hint never leads me astray.
+
+## Other rules
+- A number always gives the same archipelago, and its quickest capture takes every day allowed.
+- The crown may start on any island, including the harbor.
+- The wind changes every night, and is named for where it blows to, not where it comes from.
+- Only a day's search finds the crown. It isn't found by landing at night beside a boat that then
+  sails away.
+- The boats may share an island, or pass each other.
+- A night follows the last day too, so a failed plan's chart and escape include that night's hop.
+- A line of several days is taken whole or not at all.
+- Commands and letters may be in either case, and an empty line shows the chart again.
+- Nothing is saved. The game exits with 0 at `quit` or the end of its input, won or not, and with 2
+  for a wrong argument or input that can't be read.
