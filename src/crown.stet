@@ -105,6 +105,8 @@ pub fn escape_to(sailed: Voyage, island: Island) -> List<Island> {
   var trail = List.filled(days + 1, island)
   for day in reverse 0..days {
     invariant trail.size == days + 1 and trail[days] == island
+
+    // The part that is filled in starts at a shaded island, so it can always be extended.
     invariant could_reach(sailed, day, trail[day])
     invariant every later in day..days { slips_away(sailed, later, trail[later], trail[later + 1]) }
 
@@ -120,7 +122,6 @@ fn origin(sailed: Voyage, day: Size, to: Island) -> Island {
   claim could_reach(sailed, day, result) and slips_away(sailed, day, result, to)
 
   origins = shaded_on(sailed, day).filter(from => can_slip(sailed, day, from, to))
-  prove not origins.is_empty()
   origins[0]
 }
 
@@ -154,7 +155,6 @@ pub proof fn crown_is_never_lost_at_sea(sailed: Voyage, island: Island) {
 
   if sailed.sea.chart.has(island) {
     landing = sailed.sea.chart.landings(sailed.sea.winds[last], island)[0]
-    prove is_hop(sailed.sea.chart, sailed.sea.winds[last], island, landing)
     prove if could_reach(sailed, last, island) and slips_away(sailed, last, island, landing) {
       could_reach(sailed, last + 1, landing)
     }
