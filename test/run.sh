@@ -18,6 +18,10 @@ grep -q 'you have caught it' out
 yes next | head -n 499 | "$PROGRAM" > out
 test "$(grep -c 'dawn of day 1' out)" = 500
 
+# A number always gives the same archipelago. The indented lines are the charts and their winds, so
+# this checksum may change only if the way that they're drawn does.
+test "$(grep '^  ' out | cksum)" = '4248297571 330799'
+
 code=0
 "$PROGRAM" 0 < /dev/null 2> err || code=$?
 test "$code" = 2
