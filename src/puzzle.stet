@@ -11,6 +11,12 @@ pub type Number = Int where it >= 1
 pub type Puzzle { pub readonly number: Number, pub readonly answer: Voyage }
   // Every archipelago has a sure capture within the days allowed.
   claim is_sure_capture(@answer)
+  // The wind changes every night.
+  claim never_repeats(@answer.sea.winds)
+
+spec fn never_repeats(winds: [Wind]) -> Bool {
+  every night in 1..winds.size { winds[night] != winds[night - 1] }
+}
 
 // `loops` is how many passages there are beyond those that it takes to connect the islands.
 type Recipe { islands: Int, loops: Size, days: Size }
@@ -33,6 +39,8 @@ const grid_rows = 4
 type Link = (Spot, Spot)
 
 pub fn Puzzle.new(number: Number) -> Puzzle {
+  claim result.number == number
+
   recipe = recipe_for(number)
   var rng = random.new(number)
   loop {
@@ -86,8 +94,9 @@ fn unused_links(spots: [Spot], links: [Link]) -> List<Link> {
   unused
 }
 
-// The wind shifts every night.
 fn draw_winds(edit rng: Rng, nights: Size) -> List<Wind> {
+  claim result.size == nights and never_repeats(result)
+
   var winds = List<Wind>()
   while winds.size < nights {
     wind = Wind.all[rng.below(Wind.all.size)]
