@@ -55,6 +55,10 @@ pub fn Chart.neighbors(self, from: Island) -> List<Island> {
 
 // Returns the islands that a boat at this one could search next.
 pub fn Chart.within_a_day(self, from: Island) -> List<Island> {
+  claim if @has(from) {
+    every to: Island { result.has(to) == (to == from or is_passage(self, from, to)) }
+  }
+
   @islands().filter(to => to == from or @joins(from, to))
 }
 

@@ -31,7 +31,7 @@ spec fn slips_away(sailed: Voyage, day: Int, from: Island, to: Island) -> Bool {
 }
 
 // This is the proofs' link between trails and shading, which is worked out a night at a time.
-spec fn could_reach(sailed: Voyage, day: Int, island: Island) -> Bool {
+pub spec fn could_reach(sailed: Voyage, day: Int, island: Island) -> Bool {
   0 <= island < sailed.sea.chart.spots.size
     and (day <= 0 or any from in 0..sailed.sea.chart.spots.size {
       could_reach(sailed, day - 1, from) and slips_away(sailed, day - 1, from, island)
@@ -142,6 +142,41 @@ pub fn is_caught(sailed: Voyage) -> Bool {
   claim result == is_sure_capture(sailed)
 
   escape(sailed) is none
+}
+
+// Where the crown could be on a morning doesn't depend on the days that follow it.
+pub proof fn later_days_change_nothing(sailed: Voyage, longer: Voyage, day: Int) {
+  require longer.begins_with(sailed.sea, sailed.plan), day <= sailed.plan.size
+  claim every island: Island {
+    could_reach(longer, day, island) == could_reach(sailed, day, island)
+  }
+
+  if day > 0 { later_days_change_nothing(sailed, longer, day - 1) }
+}
+
+pub proof fn capture_leaves_nowhere(sailed: Voyage) {
+  require is_sure_capture(sailed)
+  claim every island: Island { not could_reach(sailed, sailed.plan.size, island) }
+
+  prove every island: Island { not could_reach(sailed, sailed.plan.size, island) } by {
+    if could_reach(sailed, sailed.plan.size, island) {
+      trail = trail_to(sailed, sailed.plan.size, island)
+      prove trail.size == sailed.plan.size + 1 and is_escape(sailed, trail)
+    }
+  }
+}
+
+// A trail that brings the crown to an island that it could reach.
+spec fn trail_to(sailed: Voyage, day: Int, island: Island) -> [Island] {
+  claim if 0 <= day <= sailed.plan.size and could_reach(sailed, day, island) {
+    result.size == day + 1 and result[day] == island and is_escape(sailed, result)
+  }
+
+  if day <= 0 { return [island] }
+  from = range_list(0, sailed.sea.chart.spots.size).first_where(
+    from => could_reach(sailed, day - 1, from) and slips_away(sailed, day - 1, from, island)
+  ) else return []
+  trail_to(sailed, day - 1, from) + [island]
 }
 
 // The wind alone never wins: a plan wins only by searching all that was shaded on its last morning.

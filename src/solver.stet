@@ -1,7 +1,9 @@
 // Finds the quickest sure capture, by a breadth-first search over the boats and the shading.
-import ./chart { Chart, Island, Wind }
-import ./crown { is_sure_capture }
-import ./voyage { Boats, Voyage }
+part proofs/solver
+
+import ./chart { Island, is_hop }
+import ./crown { could_reach, is_sure_capture }
+import ./voyage { Archipelago, Boats, Voyage, is_days_sail, moorings }
 
 // A set of islands, with one bit for each.
 type Shade = u64
@@ -12,6 +14,11 @@ type Course { days: List<Boats>, shade: Shade }
 // Courses of the same length, grouped by where they leave the boats.
 type Frontier = Map<Boats, List<Course>>
 
+// The second voyage carries on from the first, and is a sure capture.
+spec fn wins_from(sailed: Voyage, capture: Voyage) -> Bool {
+  capture.begins_with(sailed.sea, sailed.plan) and is_sure_capture(capture)
+}
+
 // Extends a plan to a sure capture in as few days as possible, or returns none if the days that
 // are left aren't enough.
 pub fn finish(sailed: Voyage) -> Voyage? {
@@ -20,6 +27,13 @@ pub fn finish(sailed: Voyage) -> Voyage? {
     is_sure_capture(finished)
       and finished.sea == sailed.sea
       and sailed.plan.is_prefix_of(finished.plan)
+  }
+
+  // If there's any way to win from here, one is found, and it's no slower.
+  claim every capture: Voyage {
+    if wins_from(sailed, capture) {
+      result is some(finished) and finished.plan.size <= capture.plan.size
+    }
   }
 
   // The search only proposes a plan. The proved rules of the game decide whether it's any good.
@@ -33,18 +47,55 @@ pub fn finish(sailed: Voyage) -> Voyage? {
 }
 
 fn search(sailed: Voyage) -> List<Boats>? {
+  proved require sailed.sea.chart.spots.size <= 64
+  claim every capture: Voyage {
+    if wins_from(sailed, capture) {
+      result is some(days) and sailed.plan.size + days.size <= capture.plan.size
+    }
+  }
+
   start = Course { days: [], shade: shade_of(crown.shaded(sailed)) }
   var frontier: Frontier = Map()
   frontier[sailed.boats()] = [start]
-  for wind in sailed.sea.winds[sailed.plan.size..] {
-    if winning_days(frontier) is not none { break }
-    frontier = next_day(sailed.sea.chart, wind, frontier)
+  prove every capture: Voyage {
+    if wins_from(sailed, capture) { keeps_up(frontier, capture, sailed.plan.size) }
+  } by {
+    crown.later_days_change_nothing(sailed, capture, sailed.plan.size)
+  }
+
+  for day in sailed.plan.size..sailed.sea.winds.size {
+    invariant all_take(frontier, day - sailed.plan.size)
+    invariant every capture: Voyage {
+      if wins_from(sailed, capture) {
+        day <= capture.plan.size and keeps_up(frontier, capture, day)
+      }
+    }
+
+    if winning_days(frontier) is some(days) { return days }
+    prove every capture: Voyage {
+      if wins_from(sailed, capture) { day < capture.plan.size }
+    } by {
+      wins_in_time(frontier, capture)
+    }
+
+    frontier = next_day(sailed.sea, day, frontier)
+  }
+
+  prove every capture: Voyage {
+    if wins_from(sailed, capture) { has_winner(frontier) }
+  } by {
+    wins_in_time(frontier, capture)
   }
 
   winning_days(frontier)
 }
 
 fn winning_days(frontier: Frontier) -> List<Boats>? {
+  claim if has_winner(frontier) { result is not none }
+  claim every length: Int {
+    if result is some(days) and all_take(frontier, length) { days.size == length }
+  }
+
   for _, courses in frontier {
     if courses.first_where(course => course.shade == 0) is some(winner) { return winner.days }
   }
@@ -52,33 +103,117 @@ fn winning_days(frontier: Frontier) -> List<Boats>? {
   none
 }
 
-fn next_day(waters: Chart, wind: Wind, frontier: Frontier) -> Frontier {
-  landings = waters.islands().map(island => shade_of(waters.landings(wind, island)))
+fn next_day(sea: Archipelago, day: Size, frontier: Frontier) -> Frontier {
+  proved require sea.chart.spots.size <= 64 and day < sea.winds.size
+  claim every other: Voyage {
+    if other.sea == sea and day < other.plan.size and keeps_up(frontier, other, day) {
+      keeps_up(result, other, day + 1)
+    }
+  }
+
+  claim every length: Size {
+    if all_take(frontier, length) { all_take(result, length + 1) }
+  }
+
+  waters = sea.chart
+  landings = waters.islands().map(island => shade_of(waters.landings(sea.winds[day], island)))
   in_reach = waters.islands().map(island => waters.within_a_day(island))
   var next: Frontier = Map()
   for from, courses in frontier {
-    for first in in_reach[from.first] {
-      for second in in_reach[from.second] {
-        to = Boats { first, second }
-        searched = shade_of([first, second])
-        edit rivals = next.get_or_insert(to, [])
-        for course in courses {
-          shade = blow(landings, course.shade & ~searched)
-
-          // With the boats in the same places, whatever clears a shading also clears any part of
-          // it.
-          if rivals.any(rival => is_within(rival.shade, shade)) { continue }
-          rivals.retain(rival => not is_within(shade, rival.shade))
-          rivals.push(Course { days: course.days + [to], shade })
-        }
+    invariant every done, earlier in frontier {
+      _rest.has(done) or every to: Boats {
+        if is_days_sail(waters, done, to) { has_tried(next, earlier, to, landings) }
       }
     }
+
+    spec before = next
+    fan_out(edit next, courses, in_reach[from.first], in_reach[from.second], landings)
+    prove every to: Boats {
+      if is_days_sail(waters, from, to) {
+        in_reach[from.first].has(to.first) and in_reach[from.second].has(to.second)
+      }
+    }
+
+    prove every _, earlier in frontier {
+      every to: Boats {
+        if has_tried(before, earlier, to, landings) { has_tried(next, earlier, to, landings) }
+      }
+    }
+  }
+
+  prove every other: Voyage {
+    if other.sea == sea and day < other.plan.size and keeps_up(frontier, other, day) {
+      keeps_up(next, other, day + 1)
+    }
+  } by {
+    keeps_up_overnight(frontier, next, other, day, landings)
   }
 
   next
 }
 
+// Extends the courses by a day, with each of the first boat's choices and each of the second's.
+fn fan_out(
+  edit next: Frontier,
+  courses: [Course],
+  firsts: [Island],
+  seconds: [Island],
+  landings: [Shade],
+) {
+  claim loses_nothing(old next, next)
+  claim every to: Boats {
+    if firsts.has(to.first) and seconds.has(to.second) { has_tried(next, courses, to, landings) }
+  }
+
+  claim every length: Size {
+    if all_take(old next, length + 1) and courses.all(course => course.days.size == length) {
+      all_take(next, length + 1)
+    }
+  }
+
+  for first in firsts {
+    spec before = next
+    for second_at, second in seconds {
+      invariant loses_nothing(before, next)
+      invariant every done: Boats {
+        if done.first == first and seconds[..second_at].has(done.second) {
+          has_tried(next, courses, done, landings)
+        }
+      }
+
+      to = Boats { first, second }
+      keep_best(edit next.get_or_insert(to, []), courses, to, landings)
+    }
+  }
+}
+
+// Extends the courses by a day on which the boats search `to`, and adds the best to the rivals that
+// end there already.
+fn keep_best(edit rivals: List<Course>, courses: [Course], to: Boats, landings: [Shade]) {
+  claim every shade: Shade {
+    if matches(old rivals, shade) { matches(rivals, shade) }
+  }
+
+  claim every course in courses { matches(rivals, after_day(course.shade, to, landings)) }
+  claim every rival in rivals {
+    (old rivals).has(rival) or any course in courses { rival.days.size == course.days.size + 1 }
+  }
+
+  searched = shade_of([to.first, to.second])
+  prove searched == bit(to.first) | bit(to.second)
+  for course in courses {
+    shade = blow(landings, course.shade & ~searched)
+
+    // With the boats in the same places, whatever clears a shading also clears any part of it.
+    if rivals.any(rival => is_within(rival.shade, shade)) { continue }
+    rivals.retain(rival => not is_within(shade, rival.shade))
+    rivals.push(Course { days: course.days + [to], shade })
+  }
+}
+
 fn blow(landings: [Shade], shade: Shade) -> Shade {
+  claim result == blown_from(landings, shade)
+
   var blown: Shade = 0
   for island, reached in landings {
     if (shade >> island) & 1 == 1 { blown |= reached }
@@ -88,6 +223,8 @@ fn blow(landings: [Shade], shade: Shade) -> Shade {
 }
 
 fn shade_of(islands: [Island]) -> Shade {
+  claim every island: Island { has_bit(result, island) == islands.has(island) }
+
   var shade: Shade = 0
   for island in islands { shade |= u64(1) << island }
   shade

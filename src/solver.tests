@@ -1,7 +1,6 @@
 import random
-import ./chart { Spot }
+import ./chart { Chart, Spot, Wind }
 import ./samples { a, b, c, small_voyage }
-import ./voyage { Archipelago }
 
 test "the solver finds the quickest capture" {
   expect finish(small_voyage([]))?.plan.size == 2

@@ -2,7 +2,10 @@
 import ./chart { Chart, Island, Wind, is_passage }
 
 // There's one wind for each day allowed, and it blows on the night after that day's search.
-pub data Archipelago { chart: Chart, harbor: Island, winds: List<Wind> } where chart.has(harbor)
+pub data Archipelago { chart: Chart, harbor: Island, winds: List<Wind> }
+  where chart.has(harbor)
+    // A trail has one more island than there are days, and the proofs need it to fit in a list.
+    and winds.size < 1 << 48
 
 // The islands where the boats are. They may be at the same one.
 pub data Boats { first: Island, second: Island }
@@ -20,13 +23,19 @@ pub type Voyage { pub readonly sea: Archipelago, pub readonly plan: List<Boats> 
     is_days_sail(@sea.chart, moorings(@sea.harbor, @plan, day), @plan[day])
   }
 
-spec fn moorings(harbor: Island, plan: [Boats], day: Int) -> Boats {
+// Where the boats are on the morning of this day.
+pub spec fn moorings(harbor: Island, plan: [Boats], day: Int) -> Boats {
   if 1 <= day <= plan.size { plan[day - 1] } else { Boats { first: harbor, second: harbor } }
 }
 
-spec fn is_days_sail(waters: Chart, from: Boats, to: Boats) -> Bool {
+pub spec fn is_days_sail(waters: Chart, from: Boats, to: Boats) -> Bool {
   (from.first == to.first or is_passage(waters, from.first, to.first))
     and (from.second == to.second or is_passage(waters, from.second, to.second))
+}
+
+// The voyage is in this archipelago, and its plan begins with these days.
+pub spec fn Voyage.begins_with(self, sea: Archipelago, days: [Boats]) -> Bool {
+  @sea == sea and days.is_prefix_of(@plan)
 }
 
 pub fn Voyage.new(take sea: Archipelago) -> Voyage { Voyage { sea, plan: [] } }
