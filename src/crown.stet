@@ -1,6 +1,6 @@
 // Where the crown could be after the days that have been planned.
 import ./chart { Chart, Island, Wind, is_hop }
-import ./voyage { Boats, Voyage }
+import ./voyage { Archipelago, Boats, Voyage }
 
 // A trail has the crown's island on each morning, starting with the first. It's an escape if the
 // crown is missed on each day before the last, and makes a legal hop on each night.
@@ -21,6 +21,11 @@ pub spec fn is_sure_capture(sailed: Voyage) -> Bool {
   every trail: [Island] {
     if trail.size == sailed.plan.size + 1 { not is_escape(sailed, trail) }
   }
+}
+
+// Some legal plan begins with these days, and is a sure capture within the days allowed.
+pub spec fn can_win_after(sea: Archipelago, days: [Boats]) -> Bool {
+  any capture: Voyage { capture.begins_with(sea, days) and is_sure_capture(capture) }
 }
 
 spec fn slips_away(sailed: Voyage, day: Int, from: Island, to: Island) -> Bool {
