@@ -11,6 +11,12 @@ pub type Number = Int where it >= 1
 pub type Puzzle { pub readonly number: Number, pub readonly answer: Voyage }
   // Every archipelago has a sure capture within the days allowed.
   claim is_sure_capture(@answer)
+  // Its quickest capture takes every day allowed.
+  claim every capture: Voyage {
+    if capture.sea == @answer.sea and is_sure_capture(capture) {
+      capture.plan.size == @answer.sea.winds.size
+    }
+  }
   // The wind changes every night.
   claim never_repeats(@answer.sea.winds)
 
