@@ -36,11 +36,35 @@ pub type Game { current: Puzzle, sailed: Voyage }
   claim @sailed.sea == @current.answer.sea
 
 pub fn Game.new(number: Number) -> Game {
+  claim result.current.number == number and result.sailed.plan.is_empty()
+
   current = Puzzle.new(number)
   Game { current, sailed: Voyage.new(current.answer.sea) }
 }
 
+// What each command leaves of the plan.
+spec fn plan_after(before: Game, order: Command) -> [Boats] {
+  plan = before.sailed.plan
+  match order {
+    // A line is taken whole if all of its days are legal, and otherwise not at all.
+    :sail(days) => if before.sailed.allows(days) { plan + days } else { plan }
+    :undo(days) => if days <= plan.size { plan[..plan.size - days] } else { plan }
+    :restart | :visit(_) => []
+    :next => if before.current.number < Int.max_value() { [] } else { plan }
+    :chart | :winds | :hint | :answer | :help | :quit => plan
+  }
+}
+
 pub fn Game.obey(edit self, order: Command) -> Text {
+  claim @sailed.plan == plan_after(old self, order)
+
+  // Only next and visit change the archipelago.
+  claim match order {
+    :visit(number) => @current.number == number
+    :next if old @current.number < Int.max_value() => @current.number == old @current.number + 1
+    else => @current == old @current
+  }
+
   match order {
     :sail(days) => @sail(days)
     :undo(days) => @undo(days)
@@ -58,11 +82,13 @@ pub fn Game.obey(edit self, order: Command) -> Text {
 }
 
 fn Game.sail(edit self, days: [Boats]) -> Text {
-  // A line is taken whole or not at all.
-  claim @sailed.plan == old @sailed.plan or @sailed.plan == old @sailed.plan + days
+  claim @sailed.plan == plan_after(old self, :sail(days))
 
   var longer = @sailed
-  for boats in days {
+  for done, boats in days {
+    invariant longer.sea == @sailed.sea and longer.plan == @sailed.plan + days[..done]
+    invariant @sailed.allows(days[..done])
+
     longer.sail(boats) catch refusal { return "{explain(refusal, longer)} The plan is unchanged." }
   }
 

@@ -38,6 +38,13 @@ pub spec fn Voyage.begins_with(self, sea: Archipelago, days: [Boats]) -> Bool {
   @sea == sea and days.is_prefix_of(@plan)
 }
 
+// There's time for these days after the plan's own, and each is a day's sail from the one before.
+pub spec fn Voyage.allows(self, days: [Boats]) -> Bool {
+  @plan.size + days.size <= @sea.winds.size and every day in 0..days.size {
+    is_days_sail(@sea.chart, if day == 0 { @boats() } else { days[day - 1] }, days[day])
+  }
+}
+
 pub fn Voyage.new(take sea: Archipelago) -> Voyage { Voyage { sea, plan: [] } }
 
 pub fn Voyage.days_left(self) -> Int { @sea.winds.size - @plan.size }
@@ -66,4 +73,8 @@ fn check_leg(waters: Chart, boat: Int, from: Island, to: Island) {
 }
 
 // Takes back all but the first `days` days of the plan.
-pub fn Voyage.rewind(edit self, days: Size) { @plan.truncate(days) }
+pub fn Voyage.rewind(edit self, days: Size) {
+  claim @plan == (old @plan).first_items(days) and @sea == old @sea
+
+  @plan.truncate(days)
+}
