@@ -4,19 +4,31 @@ import random
 import ./command
 import ./game { Game }
 
-// The places are the column and row of each island's letter.
-type Screen { places: Map<Char, (Int, Int)>, passages: Set<(Char, Char)>, shaded: Set<Char> }
+// The islands of boats 1 and 2.
+type Fleet = (Char, Char)
+
+type Screen {
+  places: Map<Char, (Int, Int)> = Map(),  // the column and row of each island's letter
+  passages: Set<(Char, Char)> = Set(),
+  shaded: Set<Char> = Set(),
+  boats: Fleet = ('?', '?'),
+}
 
 fn mark_at(rows: [List<Char>], column: Int, row: Int) -> Char? { (try rows.get(row)).get(column) }
 
 fn read_chart(view: Str) -> Screen {
-  rows = view.split_text("\n\n").list()[1].lines().map(line => line.char_list())
-  var screen = Screen { places: Map(), passages: Set(), shaded: Set() }
+  drawing = view.split_text("\n\n").list()[1]
+  expect drawing.count("1") == 1 and drawing.count("2") == 1
+  rows = drawing.lines().map(line => line.char_list())
+  var screen = Screen {}
   for row, marks in rows {
     for column, island in marks {
       if island is not 'A'..='Z' { continue }
       screen.places[island] = (column, row)
+      expect (marks[column - 1], marks[column + 1]) is ('▒', '▒') | ('(', ')')
       if marks[column - 1] == '▒' { screen.shaded.add(island) }
+      if mark_at(rows, column - 2, row) == '1' { screen.boats.0 = island }
+      if mark_at(rows, column + 2, row) == '2' { screen.boats.1 = island }
       for (across, down, stroke) in [(4, 0, Char('-')), (2, 2, Char('\\')), (-2, 2, Char('/'))] {
         if mark_at(rows, column + across, row + down) != stroke { continue }
         other = rows[row + 2 * down][column + 2 * across]
@@ -33,6 +45,43 @@ fn read_winds(view: Str) -> List<Char> {
     view.lines().first_where(text => text.contains("Night wind")) else panic("no winds are shown")
   line.char_list().filter(mark => mark is '↑' | '→' | '↓' | '←')
 }
+
+// Reads each cell from under the number at the top of its column, so that a row which has slipped
+// is noticed. Blank cells at the end of a row are left out.
+fn read_table(text: Str) -> List<List<Text>> {
+  rows = text.lines().map(line => line.char_list())
+  var starts: List<Int> = [0]
+  for column, mark in rows[0] {
+    if mark.is_digit() { starts.push(column) }
+  }
+
+  rows.map(row => {
+    var cells = List<Text>()
+    for column, mark in row {
+      if starts.has(column) { cells.push("") }
+      cells[cells.size - 1].push_char(mark)
+    }
+
+    cells.map(cell => "{cell.trim()}")
+  })
+}
+
+fn table_row(heading: Str, cells: [Text]) -> List<Text> {
+  var row: List<Text> = [heading]
+  row.extend(cells)
+  row
+}
+
+table wind_name(wind: Char) -> Str {
+  '↑'  => "↑ north"
+  '→'  => "→ east"
+  '↓'  => "↓ south"
+  else => "← west"
+}
+
+fn spaced(islands: [Char]) -> Text { islands.sorted().map(island => "{island}").join(" ") }
+
+fn Screen.within_reach(self, boat: Char) -> List<Char> { @neighbors(boat) + [boat] }
 
 fn Screen.neighbors(self, from: Char) -> List<Char> {
   @places.keys().filter(to => @passages.has((from, to)))
@@ -57,13 +106,109 @@ fn enter(edit session: Game, line: Str) -> Text {
   session.obey(command.parse(line) else panic("the referee's line wasn't understood"))
 }
 
+// The referee's own record of a game. A trail has a letter for the crown's island on each morning.
+type Referee { screen: Screen, winds: List<Char>, trails: List<Text>, plan: List<Fleet> = [] }
+
+fn Referee.new(view: Str) -> Referee {
+  screen = read_chart(view)
+  expect screen.boats.0 == screen.boats.1
+  Referee {
+    screen,
+    winds: read_winds(view),
+    trails: screen.places.keys().map(island => "{island}"),
+  }
+}
+
+fn Referee.boats(self) -> Fleet { @plan.last() else @screen.boats }
+
+fn Referee.sail(edit self, searched: Fleet) {
+  day = @plan.size
+  @trails.retain(trail => Char(trail[day]) != searched.0 and Char(trail[day]) != searched.1)
+  @trails =
+    @trails.flat_map(trail => @screen.hops(@winds[day], Char(trail[day])).map(to => "{trail}{to}"))
+  @plan.push(searched)
+}
+
+fn Referee.check_view(self, view: Str) {
+  expect read_chart(view) == Screen {
+    ..@screen,
+    shaded: Set.of(@trails.map(trail => Char(trail[@plan.size]))),
+    boats: @boats(),
+  }
+
+  [title, _, logbook, verdict] = view.split_text("\n\n").list() else panic("a part is missing")
+  is_over = @plan.size == @winds.size
+  expect title.ends_with(
+    if is_over {
+      ", after {@winds.size} days and nights"
+    } else {
+      ", dawn of day {@plan.size + 1} of {@winds.size}"
+    }
+  )
+
+  expect verdict.contains("you have caught it") == @trails.is_empty()
+  (_, shown) = verdict.cut_text("can escape this plan: ")
+  escape = shown.map(hops => hops.lines()[0].replace(" → ", ""))
+  expect (escape is not none) == (is_over and not @trails.is_empty())
+  if escape is some(trail) { expect @trails.has(trail) }
+  expect read_table(logbook) == @logbook(escape)
+
+  if not is_over {
+    expect verdict.lines() == [
+      "Boat 1 can search {spaced(@screen.within_reach(@boats().0))}.",
+      "Boat 2 can search {spaced(@screen.within_reach(@boats().1))}. Where to?",
+    ]
+  }
+}
+
+fn Referee.logbook(self, escape: Text?) -> List<List<Text>> {
+  var rows: List<List<Text>> = [
+    table_row("Day", List.filled_by(@winds.size, day => "{day + 1}")),
+    table_row("Boat 1", @plan.map(boats => "{boats.0}")),
+    table_row("Boat 2", @plan.map(boats => "{boats.1}")),
+    table_row("Night wind", @winds.map(wind => "{wind_name(wind)}")),
+  ]
+  if escape is some(trail) {
+    hops = List.filled_by(@winds.size, day => "{Char(trail[day])} to {Char(trail[day + 1])}")
+    rows.push(table_row("Crown", hops))
+  }
+
+  rows
+}
+
+fn Referee.check_forecast(self, forecast: Str) {
+  winds = @winds[@plan.size..]
+  var rows: List<List<Text>> = [
+    table_row("Night", List.filled_by(winds.size, night => "{@plan.size + night + 1}")),
+    table_row("Wind", winds.map(wind => "{wind_name(wind)}")),
+  ]
+  for from in @screen.places.keys() {
+    rows.push(table_row("From {from}", winds.map(wind => spaced(@screen.hops(wind, from)))))
+  }
+
+  expect read_table(forecast) == rows
+}
+
+// Every island that isn't offered to a boat is refused.
+fn Referee.check_refusals(self, edit session: Game) {
+  (first, second) = @boats()
+  for to in @screen.places.keys() {
+    for (boat, from, line) in [(1, first, "{to} {second}"), (2, second, "{first} {to}")] {
+      if @screen.within_reach(from).has(to) { continue }
+      reason = "On day {@plan.size + 1}, boat {boat} has no passage from {from} to {to}."
+      expect enter(edit session, line) == "{reason} The plan is unchanged."
+    }
+  }
+}
+
 // Plays a whole plan, and returns whether it won. On a careless day, the boats sail at random.
 fn play_and_check(number: Int, carelessness: F64) -> Bool {
   var session = Game.new(number), rng = random.new(number), view = session.view()
-  screen = read_chart(view)
-  var trails: List<Text> = screen.places.keys().map(island => "{island}")
-  for day, wind in read_winds(view) {
-    expect read_chart(view).shaded == Set.of(trails.map(trail => Char(trail[day])))
+  var referee = Referee(view)
+  referee.check_view(view)
+  while referee.plan.size < referee.winds.size {
+    referee.check_forecast(enter(edit session, "winds"))
+    referee.check_refusals(edit session)
     hint = enter(edit session, "hint")
     is_hinted = hint.starts_with("Try") and not rng.chance(carelessness)
     searched = if is_hinted {
@@ -73,16 +218,11 @@ fn play_and_check(number: Int, carelessness: F64) -> Bool {
     }
 
     view = enter(edit session, "{searched[0]} {searched[1]}")
-    trails.retain(trail => not searched.has(Char(trail[day])))
-    trails = trails.flat_map(trail => screen.hops(wind, Char(trail[day])).map(to => "{trail}{to}"))
+    referee.sail((searched[0], searched[1]))
+    referee.check_view(view)
   }
 
-  expect read_chart(view).shaded == Set.of(trails.map(trail => Char(trail[trail.size - 1])))
-  expect view.contains("you have caught it") == trails.is_empty()
-  (_, shown) = view.cut_text("can escape this plan: ")
-  expect (shown is none) == trails.is_empty()
-  if shown is some(hops) { expect trails.has(hops.lines()[0].replace(" → ", "")) }
-  trails.is_empty()
+  referee.trails.is_empty()
 }
 
 fn capitals(text: Str) -> List<Char> { text.char_list().filter(mark => mark is 'A'..='Z') }
