@@ -106,8 +106,17 @@ fn enter(edit session: Game, line: Str) -> Text {
   session.obey(command.parse(line) else panic("the referee's line wasn't understood"))
 }
 
+// A morning of a game: its day, where the boats are, and the islands where the crown could be.
+type Position = (Int, Fleet, List<Char>)
+
 // The referee's own record of a game. A trail has a letter for the crown's island on each morning.
-type Referee { screen: Screen, winds: List<Char>, trails: List<Text>, plan: List<Fleet> = [] }
+type Referee {
+  screen: Screen,
+  winds: List<Char>,
+  trails: List<Text>,
+  plan: List<Fleet> = [],
+  lost: Set<Position> = Set(),
+}
 
 fn Referee.new(view: Str) -> Referee {
   screen = read_chart(view)
@@ -201,15 +210,74 @@ fn Referee.check_refusals(self, edit session: Game) {
   }
 }
 
-// Plays a whole plan, and returns whether it won. On a careless day, the boats sail at random.
-fn play_and_check(number: Int, carelessness: F64) -> Bool {
+fn Referee.after(self, position: Position, searched: Fleet) -> Position {
+  (day, _, shaded) = position
+  missed = shaded.filter(island => island != searched.0 and island != searched.1)
+  var landed = missed.flat_map(island => @screen.hops(@winds[day], island)).sorted()
+  landed.dedup()
+  (day + 1, searched, landed)
+}
+
+// Tries every plan from this position. Unlike the solver, it never prefers one shading to another,
+// and only skips a position that it has already seen lost.
+fn Referee.can_win(edit self, position: Position) -> Bool {
+  (day, boats, shaded) = position
+  if shaded.is_empty() { return true }
+
+  // Two boats can't search three islands on the last day.
+  if day == @winds.size or day == @winds.size - 1 and shaded.size > 2 { return false }
+  if @lost.has(position) { return false }
+  for first in @screen.within_reach(boats.0) {
+    for second in @screen.within_reach(boats.1) {
+      // It doesn't matter which boat is which.
+      if @can_win(@after(position, (min(first, second), max(first, second)))) { return true }
+    }
+  }
+
+  @lost.add(position)
+  false
+}
+
+fn Referee.can_win_after(edit self, days: [Fleet]) -> Bool {
+  var position: Position = (0, @screen.boats, @screen.places.keys())
+  for searched in days { position = @after(position, searched) }
+  @can_win(position)
+}
+
+// `views` has what was shown on each morning so far.
+fn Referee.check_hint(edit self, session: Game, views: [Text], hint: Str) {
+  plan = @plan
+  if @trails.is_empty() {
+    expect hint == "You have already caught the crown."
+  } else if hint.starts_with("Try") {
+    [first, second] = capitals(hint.trim_prefix("Try")) else panic("a hint names two islands")
+    expect hint == "Try boat 1 at {first} and boat 2 at {second}."
+    expect @screen.within_reach(@boats().0).has(first)
+    expect @screen.within_reach(@boats().1).has(second)
+    expect @can_win_after(plan + [(first, second)])
+  } else {
+    var kept = plan.size
+    while not @can_win_after(plan[..kept]) { kept -= 1 }
+    undo = "undo {plan.size - kept}"
+    expect hint == "The plan went wrong on day {kept + 1}. Type {undo} to go back."
+    var rewound = copy session
+    expect enter(edit rewound, undo) == views[kept]
+  }
+}
+
+type Ending { is_won: Bool, last_hint: Text }
+
+// Plays a whole plan. On a careless day, the boats sail at random.
+fn play_and_check(number: Int, carelessness: F64) -> Ending {
   var session = Game.new(number), rng = random.new(number), view = session.view()
   var referee = Referee(view)
+  var views: List<Text> = [view]
   referee.check_view(view)
   while referee.plan.size < referee.winds.size {
     referee.check_forecast(enter(edit session, "winds"))
     referee.check_refusals(edit session)
     hint = enter(edit session, "hint")
+    referee.check_hint(session, views, hint)
     is_hinted = hint.starts_with("Try") and not rng.chance(carelessness)
     searched = if is_hinted {
       capitals(hint.trim_prefix("Try"))
@@ -220,9 +288,13 @@ fn play_and_check(number: Int, carelessness: F64) -> Bool {
     view = enter(edit session, "{searched[0]} {searched[1]}")
     referee.sail((searched[0], searched[1]))
     referee.check_view(view)
+    views.push(view)
   }
 
-  referee.trails.is_empty()
+  last_hint = enter(edit session, "hint")
+  referee.check_hint(session, views, last_hint)
+  expect enter(edit session, "restart") == views[0]
+  Ending { is_won: referee.trails.is_empty(), last_hint }
 }
 
 fn capitals(text: Str) -> List<Char> { text.char_list().filter(mark => mark is 'A'..='Z') }
@@ -234,9 +306,15 @@ fn random_day(edit rng: random.Rng, view: Str) -> List<Char> {
   )
 }
 
-test "following the hints always wins" { expect play_and_check(each(1..=30), 0.0) }
+test "following the hints always wins" { expect play_and_check(each(1..=30), 0.0).is_won }
 
 test "careless plans are shaded exactly, and shown a real escape" {
-  wins = List.filled_by(60, index => play_and_check(index + 1, 0.3))
-  expect wins.count(is_won => not is_won) >= 30
+  set_time_limit(120s)
+  endings = List.filled_by(60, index => play_and_check(index + 1, 0.3))
+  expect endings.count(ending => not ending.is_won) >= 30
+
+  // On fifteen islands, a hint has had to name each day of the week as the one that went wrong.
+  for day in 1..=7 {
+    expect endings[9..].any(ending => ending.last_hint.contains("went wrong on day {day}."))
+  }
 }
