@@ -41,7 +41,7 @@ pub spec fn Voyage.begins_with(self, sea: Archipelago, days: [Boats]) -> Bool {
 // There's time for these days after the plan's own, and each is a day's sail from the one before.
 pub spec fn Voyage.allows(self, days: [Boats]) -> Bool {
   @plan.size + days.size <= @sea.winds.size and every day in 0..days.size {
-    is_days_sail(@sea.chart, if day == 0 { @boats() } else { days[day - 1] }, days[day])
+    is_days_sail(@sea.chart, moorings(@sea.harbor, @plan + days, @plan.size + day), days[day])
   }
 }
 
