@@ -25,3 +25,9 @@ test "$(grep '^  ' out | cksum)" = '4248297571 330799'
 code=0
 "$PROGRAM" 0 < /dev/null 2> err || code=$?
 test "$code" = 2
+
+# A folder can't be read as input.
+code=0
+"$PROGRAM" < . > out 2> err || code=$?
+test "$code" = 2
+grep -q '^crown: .*standard input' err
