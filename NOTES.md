@@ -26,7 +26,11 @@
   sails away.
 - The boats may share an island, or pass each other.
 - A night follows the last day too, so a failed plan's chart and escape include that night's hop.
-- A line of several days is taken whole or not at all.
+- A line of several days is taken whole if all of its days are legal, and otherwise not at all.
+- `undo N` changes nothing if the plan has fewer than N days, and nor does `next` at the largest
+  number.
+- A hint suggests a day while the plan can still win. Otherwise it names the first day after which no
+  sure capture was left.
 - Commands and letters may be in either case, and an empty line shows the chart again.
 - Nothing is saved. The game exits with 0 at `quit` or the end of its input, won or not, and with 2
   for a wrong argument or input that can't be read.

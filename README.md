@@ -49,15 +49,35 @@ These hold for every chart, list of winds and plan.
   that's found is a legal series of hops that misses every search.
 - The crown always has a hop to another island, so the wind alone never wins the game.
 - No boat sails more than one passage a day, and no plan runs past the days allowed.
+- A line of days is taken whole if all of its days are legal, and otherwise changes nothing.
+  `undo N` takes back exactly the last N days, or nothing if the plan has fewer. `restart` empties
+  the plan. `next` and `visit` start the right archipelago with an empty plan, and no other command
+  changes either.
+- The solver misses no capture. If any plan can win from where you are, the solver's takes no more
+  days. It handles charts of up to 64 islands.
+- When a hint picks the day on which your plan went wrong, no plan that begins with yours up to and
+  including that day can win. A plan that can still win is never told that it went wrong.
+- No archipelago can be won with a day to spare, and its wind changes every night.
+
+The proofs begin once a command has been read, and stop before anything is put into words. They're
+about calls that finish, and take as given which way each wind blows.
 
 ## What's checked as it runs
-- Every archipelago has a sure capture within its days. Before one is offered, the solver's plan for
-  it is replayed under the proved rules. So is the plan behind each hint.
+- Each plan that the solver finds is replayed under the proved rules, and the game would stop rather
+  than use a bad one. It's proved that these rules follow from that check:
+  - Every archipelago has a sure capture within its days.
+  - You can still win after the day that a hint suggests, or after going back as far as it says.
+  - A hint says that you've caught the crown exactly when you have.
 - Every passage joins two different islands, and every island has a passage.
 
 ## What's only tested
-- Which way each wind blows, reading commands, and printing the chart and the verdict. A referee
-  that sees only the screen follows every trail of the crown through 90 games.
-- That the solver finds the quickest capture whenever there is one, by comparing it with trying
-  every plan on small charts. A hint relies on this when it says that a plan went wrong.
-- That making an archipelago comes to an end, for the first 500 numbers and the largest.
+- Which way each wind blows, reading commands, and all that's printed. A referee that sees only the
+  screen follows every trail of the crown through 90 games. Each morning it checks the shading, the
+  boats' marks, the logbook with its Crown row, the verdict, the `winds` table, and the islands that
+  each boat is offered and refused.
+- The words of a hint, with its day and its `undo`. The referee compares every hint in those games
+  with trying every plan, on up to 15 islands and 7 days.
+- That the solver's plans pass their check, so that the game never stops there.
+- That a number always gives the same archipelago, and that making it comes to an end. The first 500
+  are pinned, and so are 15 larger ones, including the largest.
+- The exit codes.
