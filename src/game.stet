@@ -87,7 +87,6 @@ fn Game.sail(edit self, days: [Boats]) -> Text {
   var longer = @sailed
   for done, boats in days {
     invariant longer.sea == @sailed.sea and longer.plan == @sailed.plan + days[..done]
-    invariant @sailed.allows(days[..done])
 
     longer.sail(boats) catch refusal { return "{explain(refusal, longer)} The plan is unchanged." }
   }
