@@ -1,5 +1,5 @@
 // These tests run the real main on a simulated machine.
-import server/scenarios { becomes_true, run_command, start_command }
+import server/scenarios { CommandResult, becomes_true, run_command, start_command }
 
 fn with_tool(scene: fn()) { scenarios.run(main, autostart: false, scene) }
 
@@ -28,4 +28,48 @@ test "an archipelago's number has to be positive" with scenarios {
   with_tool(() => {
     for arguments in ["0", "-1", "one", "1 2"] { expect run_command(arguments).exit_code == 2 }
   })
+}
+
+// What a player might type, starting from archipelago 1.
+table Typed    | line: Str {
+  one_day      | "e d"
+  winning_plan | "ed cd ad"
+  failing_plan | "ed cd cf"
+  refused_day  | "z z"
+  typo         | "udno"
+  blank        | ""
+  undo         | "undo"
+  restart      | "restart"
+  winds        | "winds"
+  hint         | "hint"
+  answer       | "answer"
+  help         | "help"
+  next         | "next"
+  visit        | "visit 1"
+}
+
+// The claims about commands end at Game.obey. This checks that main hands it every command, prints
+// every reply, and does nothing else to the game.
+fn check_session(script: [Typed]) {
+  var session = Game.new(1)
+  var replies: List<Text> = ["{game.rules}\n{reminder}", session.view()]
+  for typed in script {
+    replies.push(
+      if command.parse(typed.line) is some(order) { session.obey(order) } else { reminder }
+    )
+  }
+
+  played = run_command("", input: script.map(typed => "{typed.line}\n").join(""))
+  expect played == CommandResult { exit_code: 0, stdout: replies.join("\n\n") + "\n" }
+}
+
+test "a typo loses nothing, and play goes on after a failed plan or a win" with scenarios {
+  plan = each(Typed.one_day, :failing_plan, :winning_plan)
+  with_tool(() => check_session([plan, :typo, :blank, :undo, :next, :typo, :blank]))
+}
+
+type Script = List<Typed> where it.size <= 20
+
+test "every line gets the game's own reply" (script: Script) with scenarios {
+  with_tool(() => check_session(script))
 }
