@@ -3,6 +3,7 @@
 import random
 import ./command
 import ./game { Game }
+import ./puzzle { Number }
 
 // The islands of boats 1 and 2.
 type Fleet = (Char, Char)
@@ -265,6 +266,17 @@ fn Referee.check_hint(edit self, session: Game, views: [Text], hint: Str) {
   }
 }
 
+// The answer wins from day 1, whatever has been planned since.
+fn check_answer(edit session: Game, first_view: Str) {
+  (_, some(days)) = enter(edit session, "answer").cut(':') else panic("no answer is shown")
+  var referee = Referee(first_view), replay = copy session
+  for day in days.words() { referee.sail((Char(day[0]), Char(day[1]))) }
+  expect referee.trails.is_empty()
+
+  _ = enter(edit replay, "restart")
+  referee.check_view(enter(edit replay, days))
+}
+
 type Ending { is_won: Bool, last_hint: Text }
 
 // Plays a whole plan. On a careless day, the boats sail at random.
@@ -272,6 +284,7 @@ fn play_and_check(number: Int, carelessness: F64) -> Ending {
   var session = Game.new(number), rng = random.new(number), view = session.view()
   var referee = Referee(view)
   var views: List<Text> = [view]
+  expect view.starts_with("Archipelago {number}, ")
   referee.check_view(view)
   while referee.plan.size < referee.winds.size {
     referee.check_forecast(enter(edit session, "winds"))
@@ -293,6 +306,7 @@ fn play_and_check(number: Int, carelessness: F64) -> Ending {
 
   last_hint = enter(edit session, "hint")
   referee.check_hint(session, views, last_hint)
+  check_answer(edit session, views[0])
   expect enter(edit session, "restart") == views[0]
   Ending { is_won: referee.trails.is_empty(), last_hint }
 }
@@ -317,4 +331,9 @@ test "careless plans are shaded exactly, and shown a real escape" {
   for day in 1..=7 {
     expect endings[9..].any(ending => ending.last_hint.contains("went wrong on day {day}."))
   }
+}
+
+test "any archipelago passes the referee" (number: Number) {
+  set_time_limit(120s)
+  _ = play_and_check(number, 0.1)
 }
