@@ -12,7 +12,7 @@ test "a line may hold several days" {
 test "commands are words" {
   expect parse(each("", " ", "Chart")) == :chart
   expect parse(each("undo", "u", "undo 1")) == :undo(1)
-  expect parse("undo 3") == :undo(3)
+  expect parse(each("undo 3", "u 3")) == :undo(3)
   expect parse("visit 12") == :visit(12)
   expect parse(each("help", "?")) == :help
   expect parse(each("QUIT", "q")) == :quit

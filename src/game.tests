@@ -64,3 +64,11 @@ test "the answer wins when it's typed in" {
 test "asking for help leaves the plan alone" {
   expect reply("ed; hint; answer; help; winds; chart") == reply("ed")
 }
+
+test "help gives the rules, and lists every command" {
+  help = reply("help")
+  expect help.starts_with(rules)
+  for name in "undo restart chart winds hint answer next visit help quit".words() {
+    expect help.contains("\n  {name} ")
+  }
+}
