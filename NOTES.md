@@ -33,4 +33,5 @@
   sure capture was left.
 - Commands and letters may be in either case, and an empty line shows the chart again.
 - Nothing is saved. The game exits with 0 at `quit` or the end of its input, won or not, and with 2
-  for a wrong argument or input that can't be read.
+  for a wrong argument or input that can't be read. If output can't be written, as on a full disk, it
+  plays on, and then says so and exits with 101. A closed pipe ends it at once, quietly, with 141.

@@ -31,3 +31,14 @@ code=0
 "$PROGRAM" < . > out 2> err || code=$?
 test "$code" = 2
 grep -q '^crown: .*standard input' err
+
+# Output that was lost never looks like success.
+code=0
+"$PROGRAM" < /dev/null >&- 2> err || code=$?
+test "$code" = 101
+grep -q 'standard output' err
+
+# The game ends quietly when its reader goes away.
+yes chart | head -n 10000 | { "$PROGRAM" 2> err || echo $? > code; } | head -n 1 > out
+test "$(cat code)" = 141
+test ! -s err
