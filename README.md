@@ -53,21 +53,19 @@ These hold for every chart, list of winds and plan.
   `undo N` takes back exactly the last N days, or nothing if the plan has fewer. `restart` empties
   the plan. `next` and `visit` start the right archipelago with an empty plan, and no other command
   changes either.
-- The solver misses no capture. If any plan can win from where you are, the solver's takes no more
-  days. It handles charts of up to 64 islands.
+- The solver's plans are legal, and are sure captures. It misses none: if any plan can win from
+  where you are, the solver's takes no more days. It handles charts of up to 64 islands.
+- You can still win after the day that a hint suggests, or after going back as far as it says. A
+  hint says that you've caught the crown exactly when you have.
 - When a hint picks the day on which your plan went wrong, no plan that begins with yours up to and
   including that day can win. A plan that can still win is never told that it went wrong.
-- No archipelago can be won with a day to spare, and its wind changes every night.
+- Every archipelago has a sure capture within its days, and none with a day to spare. Its wind
+  changes every night.
 
 The proofs begin once a command has been read, and stop before anything is put into words. They're
 about calls that finish, and take as given which way each wind blows.
 
 ## What's checked as it runs
-- Each plan that the solver finds is replayed under the proved rules, and the game would stop rather
-  than use a bad one. It's proved that these rules follow from that check:
-  - Every archipelago has a sure capture within its days.
-  - You can still win after the day that a hint suggests, or after going back as far as it says.
-  - A hint says that you've caught the crown exactly when you have.
 - Every passage joins two different islands, and every island has a passage.
 
 ## What's only tested
@@ -77,7 +75,6 @@ about calls that finish, and take as given which way each wind blows.
   each boat is offered and refused.
 - The words of a hint, with its day and its `undo`. The referee compares every hint in those games
   with trying every plan, on up to 15 islands and 7 days.
-- That the solver's plans pass their check, so that the game never stops there.
 - That a number always gives the same archipelago, and that making it comes to an end. The first 500
   are pinned, and so are 15 larger ones, including the largest.
 - The exit codes.

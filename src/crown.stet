@@ -57,7 +57,7 @@ pub fn shaded(sailed: Voyage) -> List<Island> {
   shaded_on(sailed, sailed.plan.size)
 }
 
-proof fn escapes_are_reached(sailed: Voyage, trail: [Island], day: Int) {
+pub proof fn escapes_are_reached(sailed: Voyage, trail: [Island], day: Int) {
   claim if is_escape(sailed, trail) and 0 <= day < trail.size {
     could_reach(sailed, day, trail[day])
   }

@@ -1,7 +1,7 @@
 // Finds the quickest sure capture, by a breadth-first search over the boats and the shading.
-part proofs/solver
+part proofs/solver, proofs/courses
 
-import ./chart { Island, is_hop }
+import ./chart { Chart, Island, is_hop }
 import ./crown { could_reach, is_sure_capture }
 import ./voyage { Archipelago, Boats, Voyage, is_days_sail, moorings }
 
@@ -36,13 +36,19 @@ pub fn finish(sailed: Voyage) -> Voyage? {
     }
   }
 
-  // The search only proposes a plan. The proved rules of the game decide whether it's any good.
+  days = try search(sailed)
   var finished = copy sailed
-  for boats in try search(sailed) {
-    finished.sail(boats) catch _ { panic("the search proposed an illegal day") }
+  for done, boats in days {
+    invariant finished.sea == sailed.sea and finished.plan == sailed.plan + days[..done]
+
+    finished.sail(boats) catch _ {
+      // The search finds only legal days, so this is never reached.
+      prove false
+      panic("the search found an illegal day")
+    }
   }
 
-  if not crown.is_caught(finished) { panic("the search proposed a plan that the crown escapes") }
+  proof empty_shade_wins(finished)
   finished
 }
 
@@ -54,7 +60,10 @@ fn search(sailed: Voyage) -> List<Boats>? {
     }
   }
 
+  claim if result is some(days) { is_winning(days, sailed) }
+
   start = Course { days: [], shade: shade_of(crown.shaded(sailed)) }
+  proof starts_true(sailed, start)
   var frontier: Frontier = Map()
   frontier[sailed.boats()] = [start]
   prove every capture: Voyage {
@@ -65,6 +74,7 @@ fn search(sailed: Voyage) -> List<Boats>? {
 
   for day in sailed.plan.size..sailed.sea.winds.size {
     invariant all_take(frontier, day - sailed.plan.size)
+    invariant all_true(frontier, sailed)
     invariant every capture: Voyage {
       if wins_from(sailed, capture) {
         day <= capture.plan.size and keeps_up(frontier, capture, day)
@@ -96,6 +106,10 @@ fn winning_days(frontier: Frontier) -> List<Boats>? {
     if result is some(days) and all_take(frontier, length) { days.size == length }
   }
 
+  claim every sailed: Voyage {
+    if result is some(days) and all_true(frontier, sailed) { is_winning(days, sailed) }
+  }
+
   for _, courses in frontier {
     if courses.first_where(course => course.shade == 0) is some(winner) { return winner.days }
   }
@@ -115,6 +129,14 @@ fn next_day(sea: Archipelago, day: Size, frontier: Frontier) -> Frontier {
     if all_take(frontier, length) { all_take(result, length + 1) }
   }
 
+  claim every sailed: Voyage {
+    if sailed.sea == sea
+        and all_take(frontier, day - sailed.plan.size)
+        and all_true(frontier, sailed) {
+      all_true(result, sailed)
+    }
+  }
+
   waters = sea.chart
   landings = waters.islands().map(island => shade_of(waters.landings(sea.winds[day], island)))
   in_reach = waters.islands().map(island => waters.within_a_day(island))
@@ -125,6 +147,8 @@ fn next_day(sea: Archipelago, day: Size, frontier: Frontier) -> Frontier {
         if is_days_sail(waters, done, to) { has_tried(next, earlier, to, landings) }
       }
     }
+
+    invariant all_follow(next, frontier, waters, landings)
 
     spec before = next
     fan_out(edit next, courses, in_reach[from.first], in_reach[from.second], landings)
@@ -149,6 +173,16 @@ fn next_day(sea: Archipelago, day: Size, frontier: Frontier) -> Frontier {
     keeps_up_overnight(frontier, next, other, day, landings)
   }
 
+  prove every sailed: Voyage {
+    if sailed.sea == sea
+        and all_take(frontier, day - sailed.plan.size)
+        and all_true(frontier, sailed) {
+      all_true(next, sailed)
+    }
+  } by {
+    all_stay_true(frontier, next, sailed, day, landings)
+  }
+
   next
 }
 
@@ -168,6 +202,15 @@ fn fan_out(
   claim every length: Size {
     if all_take(old next, length + 1) and courses.all(course => course.days.size == length) {
       all_take(next, length + 1)
+    }
+  }
+
+  claim every to, rivals in next {
+    every rival in rivals {
+      is_listed(old next, to, rival)
+        or firsts.has(to.first)
+          and seconds.has(to.second)
+          and follows_one(rival, courses, to, landings)
     }
   }
 
@@ -196,7 +239,7 @@ fn keep_best(edit rivals: List<Course>, courses: [Course], to: Boats, landings: 
 
   claim every course in courses { matches(rivals, after_day(course.shade, to, landings)) }
   claim every rival in rivals {
-    (old rivals).has(rival) or any course in courses { rival.days.size == course.days.size + 1 }
+    (old rivals).has(rival) or follows_one(rival, courses, to, landings)
   }
 
   searched = shade_of([to.first, to.second])
