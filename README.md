@@ -54,7 +54,8 @@ These hold for every chart, list of winds and plan.
   the plan. `next` and `visit` start the right archipelago with an empty plan, and no other command
   changes either.
 - The solver's plans are legal, and are sure captures. It misses none: if any plan can win from
-  where you are, the solver's takes no more days. It handles charts of up to 64 islands.
+  where you are, the solver's takes no more days. It handles charts of up to 64 islands, and on
+  those it always finishes, and never crashes.
 - You can still win after the day that a hint suggests, or after going back as far as it says. A
   hint says that you've caught the crown exactly when you have.
 - When a hint picks the day on which your plan went wrong, no plan that begins with yours up to and

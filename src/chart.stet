@@ -55,6 +55,7 @@ pub fn Chart.neighbors(self, from: Island) -> List<Island> {
 
 // Returns the islands that a boat at this one could search next.
 pub fn Chart.within_a_day(self, from: Island) -> List<Island> {
+  claim every to in result { @has(to) }
   claim if @has(from) {
     every to: Island { result.has(to) == (to == from or is_passage(self, from, to)) }
   }

@@ -36,6 +36,10 @@ pub fn finish(sailed: Voyage) -> Voyage? {
     }
   }
 
+  // Asking for a plan never stops the game.
+  claim never panics
+  claim terminates
+
   days = try search(sailed)
   var finished = copy sailed
   for done, boats in days {
@@ -64,6 +68,7 @@ fn search(sailed: Voyage) -> List<Boats>? {
 
   start = Course { days: [], shade: shade_of(crown.shaded(sailed)) }
   proof starts_true(sailed, start)
+  proof voyage.boats_stay_on_chart(sailed, sailed.plan.size)
   var frontier: Frontier = Map()
   frontier[sailed.boats()] = [start]
   prove every capture: Voyage {
@@ -75,6 +80,7 @@ fn search(sailed: Voyage) -> List<Boats>? {
   for day in sailed.plan.size..sailed.sea.winds.size {
     invariant all_take(frontier, day - sailed.plan.size)
     invariant all_true(frontier, sailed)
+    invariant all_on_chart(frontier, sailed.sea.chart)
     invariant every capture: Voyage {
       if wins_from(sailed, capture) {
         day <= capture.plan.size and keeps_up(frontier, capture, day)
@@ -119,6 +125,8 @@ fn winning_days(frontier: Frontier) -> List<Boats>? {
 
 fn next_day(sea: Archipelago, day: Size, frontier: Frontier) -> Frontier {
   proved require sea.chart.spots.size <= 64 and day < sea.winds.size
+  proved require all_on_chart(frontier, sea.chart)
+  claim all_on_chart(result, sea.chart)
   claim every other: Voyage {
     if other.sea == sea and day < other.plan.size and keeps_up(frontier, other, day) {
       keeps_up(result, other, day + 1)
@@ -149,6 +157,7 @@ fn next_day(sea: Archipelago, day: Size, frontier: Frontier) -> Frontier {
     }
 
     invariant all_follow(next, frontier, waters, landings)
+    invariant all_on_chart(next, waters)
 
     spec before = next
     fan_out(edit next, courses, in_reach[from.first], in_reach[from.second], landings)
@@ -194,6 +203,8 @@ fn fan_out(
   seconds: [Island],
   landings: [Shade],
 ) {
+  proved require landings.size <= 64
+  proved require every island in firsts + seconds { 0 <= island < 64 }
   claim loses_nothing(old next, next)
   claim every to: Boats {
     if firsts.has(to.first) and seconds.has(to.second) { has_tried(next, courses, to, landings) }
@@ -203,6 +214,10 @@ fn fan_out(
     if all_take(old next, length + 1) and courses.all(course => course.days.size == length) {
       all_take(next, length + 1)
     }
+  }
+
+  claim every to, _ in next {
+    (old next).has(to) or firsts.has(to.first) and seconds.has(to.second)
   }
 
   claim every to, rivals in next {
@@ -233,6 +248,7 @@ fn fan_out(
 // Extends the courses by a day on which the boats search `to`, and adds the best to the rivals that
 // end there already.
 fn keep_best(edit rivals: List<Course>, courses: [Course], to: Boats, landings: [Shade]) {
+  proved require landings.size <= 64 and 0 <= to.first < 64 and 0 <= to.second < 64
   claim every shade: Shade {
     if matches(old rivals, shade) { matches(rivals, shade) }
   }
@@ -244,8 +260,13 @@ fn keep_best(edit rivals: List<Course>, courses: [Course], to: Boats, landings: 
 
   searched = shade_of([to.first, to.second])
   prove searched == bit(to.first) | bit(to.second)
-  for course in courses {
+  for done, course in courses {
+    invariant every earlier in courses[..done] {
+      matches(rivals, after_day(earlier.shade, to, landings))
+    }
+
     shade = blow(landings, course.shade & ~searched)
+    prove shade == after_day(course.shade, to, landings)
 
     // With the boats in the same places, whatever clears a shading also clears any part of it.
     if rivals.any(rival => is_within(rival.shade, shade)) { continue }
@@ -255,6 +276,7 @@ fn keep_best(edit rivals: List<Course>, courses: [Course], to: Boats, landings: 
 }
 
 fn blow(landings: [Shade], shade: Shade) -> Shade {
+  proved require landings.size <= 64
   claim result == blown_from(landings, shade)
 
   var blown: Shade = 0
@@ -266,6 +288,7 @@ fn blow(landings: [Shade], shade: Shade) -> Shade {
 }
 
 fn shade_of(islands: [Island]) -> Shade {
+  proved require every island in islands { 0 <= island < 64 }
   claim every island: Island { has_bit(result, island) == islands.has(island) }
 
   var shade: Shade = 0

@@ -78,3 +78,10 @@ pub fn Voyage.rewind(edit self, days: Size) {
 
   @plan.truncate(days)
 }
+
+pub proof fn boats_stay_on_chart(sailed: Voyage, day: Int) {
+  spec boats = moorings(sailed.sea.harbor, sailed.plan, day)
+  claim sailed.sea.chart.has(boats.first) and sailed.sea.chart.has(boats.second)
+
+  if day > 0 { boats_stay_on_chart(sailed, day - 1) }
+}

@@ -34,6 +34,10 @@ spec fn is_winning(days: [Boats], sailed: Voyage) -> Bool {
   sailed.allows(days) and holds_crown(0, sailed.sea, sailed.plan + days)
 }
 
+spec fn all_on_chart(frontier: Frontier, waters: Chart) -> Bool {
+  every boats, _ in frontier { waters.has(boats.first) and waters.has(boats.second) }
+}
+
 spec fn is_listed(frontier: Frontier, boats: Boats, course: Course) -> Bool {
   frontier.get(boats) is some(courses) and courses.has(course)
 }
