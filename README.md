@@ -51,8 +51,8 @@ These hold for every chart, list of winds and plan.
 - No boat sails more than one passage a day, and no plan runs past the days allowed.
 - A line of days is taken whole if all of its days are legal, and otherwise changes nothing.
   `undo N` takes back exactly the last N days, or nothing if the plan has fewer. `restart` empties
-  the plan. `next` and `visit` start the right archipelago with an empty plan, and no other command
-  changes either.
+  the plan. `next` and `visit` go to the right number with an empty plan, and no other command
+  changes the archipelago or the plan. Which archipelago a number gives is only tested.
 - The solver's plans are legal, and are sure captures. It misses none: if any plan can win from
   where you are, the solver's takes no more days. It handles charts of up to 64 islands, and on
   those it always finishes, and never crashes.
@@ -71,9 +71,11 @@ about calls that finish, and take as given which way each wind blows.
 
 ## What's only tested
 - Which way each wind blows, reading commands, and all that's printed. A referee that sees only the
-  screen follows every trail of the crown through 90 games. Each morning it checks the shading, the
-  boats' marks, the logbook with its Crown row, the verdict, the `winds` table, and the islands that
-  each boat is offered and refused.
+  screen follows every trail of the crown through 90 fixed games, and others in archipelagos of any
+  number. Each morning it checks the shading, the boats' marks, the logbook with its Crown row, the
+  verdict, the `winds` table, and the islands that each boat is offered and refused. After each game
+  it checks that the `answer` wins.
+- That each line which is typed reaches the game and gets its reply, and that a typo loses nothing.
 - The words of a hint, with its day and its `undo`. The referee compares every hint in those games
   with trying every plan, on up to 15 islands and 7 days.
 - That a number always gives the same archipelago, and that making it comes to an end. The first 500

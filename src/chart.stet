@@ -21,7 +21,7 @@ pub fn Wind.blows_toward(self, from: Spot, to: Spot) -> Bool {
   }
 }
 
-// A passage joins two different islands, and no island is cut off.
+// A passage joins two different islands, and every island has a passage.
 pub data Chart { spots: List<Spot>, passages: List<Passage> }
   where passages.all(((from, to)) => 0 <= from < spots.size and 0 <= to < spots.size and from != to)
     and every island in 0..spots.size {
