@@ -80,7 +80,6 @@ fn search(sailed: Voyage) -> List<Boats>? {
   for day in sailed.plan.size..sailed.sea.winds.size {
     invariant all_take(frontier, day - sailed.plan.size)
     invariant all_true(frontier, sailed)
-    invariant all_on_chart(frontier, sailed.sea.chart)
     invariant every capture: Voyage {
       if wins_from(sailed, capture) {
         day <= capture.plan.size and keeps_up(frontier, capture, day)
@@ -157,7 +156,6 @@ fn next_day(sea: Archipelago, day: Size, frontier: Frontier) -> Frontier {
     }
 
     invariant all_follow(next, frontier, waters, landings)
-    invariant all_on_chart(next, waters)
 
     spec before = next
     fan_out(edit next, courses, in_reach[from.first], in_reach[from.second], landings)

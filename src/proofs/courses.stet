@@ -132,7 +132,6 @@ proof fn stays_true(
       has_all_reached(longer.shade, other, day + 1)
     }
   } by {
-    prove other.begins_with(sailed.sea, sailed.plan + course.days) and other.plan[day] == to
     holds_overnight(course.shade, other, day, landings)
   }
 }
@@ -167,7 +166,6 @@ proof fn empty_shade_wins(sailed: Voyage) {
   require holds_crown(0, sailed.sea, sailed.plan)
   claim is_sure_capture(sailed)
 
-  prove has_all_reached(0, sailed, sailed.plan.size)
   prove every trail: [Island] {
     if trail.size == sailed.plan.size + 1 { not crown.is_escape(sailed, trail) }
   } by {
