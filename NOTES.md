@@ -1,17 +1,11 @@
 # Notes
 
 ## Open questions about the spec
-- **How does the wind choose a passage?** The crown may take any passage that leads farther in the
-  direction that the wind blows. Where there is none, an eddy may carry it along any passage of its
-  island, since the spec says that it moves *every* night. That's so for about a third of the
-  islands each night, and can carry it against the wind. The alternative is to let it rest there.
-- **How slow is a slow boat?** Each day it sails at most one passage, in any wind, and then searches
-  the island that it's at. Both boats start from one harbor.
-- **Are the days allowed always a week?** They are from archipelago 10 on. The first nine are smaller
-  and allow three to six days, because a whole week would make them trivial.
-- **Is the crown found if it lands at night where a boat is moored?** No, only a day's search finds
-  it, so the boat has to stay. No search follows the last night, so a failed plan's chart may shade
-  only islands that have a boat. Counting those as found could change what a number gives.
+- **Should a journal that's removed during play be written again?** Removing it counts as a change by
+  something else, so the next save stops the game with 2. The alternative is to make the file anew.
+- **How exact is the journal's form?** It has to be just as the game writes it, except that its last
+  newline may be missing. So small letters, extra spaces, blank lines, CR LF, `01` and a line with
+  nothing to keep, `4 none - -`, are all refused. The alternative is to tidy such a file on saving.
 
 ## Rules that must always hold
 1. The shaded islands are exactly those that the crown could have reached without being found.
@@ -21,9 +15,21 @@
 5. Every archipelago has a sure capture within the days allowed.
 6. No boat sails more than one passage a day, and no plan runs past the days allowed.
 7. A hint never leads me astray.
+8. Every win in my journal is a sure capture of its archipelago. Play never loses or alters one, and
+   records it as unaided exactly when I had asked for no hint or answer there before it.
+9. However the game ends, even if it's killed, the journal opens again with everything that I had
+   been shown, and with the same shading and verdict.
+10. A file that's refused is never changed.
 
 ## Other rules
 - A number always gives the same archipelago, and its quickest capture takes every day allowed.
+- Archipelagos take a full week from 10 on. The first nine are smaller, and allow three to six days.
+- The crown may take any passage that leads farther in the direction that the wind blows. Where there
+  is none, an eddy may carry it along any passage of its island, even against the wind.
+- Both boats start from one harbor. Each day a boat sails at most one passage, in any wind, and then
+  searches the island that it's at.
+- Only a day's search finds the crown, and not a boat that's moored where it lands at night. So a
+  failed plan's chart may shade only islands that have a boat.
 - The crown may start on any island, including the harbor.
 - The wind changes every night, and is named for where it blows to, not where it comes from.
 - The boats may share an island, or pass each other.
@@ -34,6 +40,16 @@
 - A hint suggests a day while the plan can still win. Otherwise it names the first day after which no
   sure capture was left.
 - Commands and letters may be in either case, and an empty line shows the chart again.
-- Nothing is saved. The game exits with 0 at `quit` or the end of its input, won or not, and with 2
-  for a wrong argument or input that can't be read. If output can't be written, as on a full disk, it
-  plays on, and then says so and exits with 101. A closed pipe ends it at once, quietly, with 141.
+- Every `hint` before the first win counts as help, even one that only says where the plan went wrong.
+  `help` and `winds` don't count.
+- `next` only looks at larger numbers. With a journal, `visit` to the open archipelago keeps its plan.
+- A command that changes nothing in the journal saves nothing, so it's answered even if the file has
+  changed. A file with the same bytes hasn't changed, so a second game that only looks stops nobody.
+- Games take turns to save. Another program doesn't, so what it writes in the instant between a save's
+  last check and its rename is lost.
+- A save makes hidden files beside the journal, so its folder has to exist and be writable. A kill may
+  leave one behind, which does no harm.
+- The game exits with 0 at `quit` or the end of its input, won or not, and with 2 for a wrong argument
+  or input that can't be read. If output can't be written, as on a full disk, it plays on, and then
+  says so and exits with 101. A closed pipe ends it at once, quietly, with 141.
+- A line may be of any length.
