@@ -119,8 +119,7 @@ fn Game.rewind(edit self, days: Size) -> Text {
 }
 
 fn Game.answer(self) -> Text {
-  days = @current.answer.plan.map(boats => letters([boats.first, boats.second], ""))
-  "From day 1, this plan is a sure capture: {days.join(" ")}"
+  "From day 1, this plan is a sure capture: {picture.spell_plan(@current.answer.plan, " ")}"
 }
 
 fn Game.visit(edit self, number: Number) -> Text {

@@ -2,7 +2,7 @@
 import unicode
 import ./chart { Chart, Island, Spot, Wind }
 import ./crown
-import ./voyage { Voyage }
+import ./voyage { Boats, Voyage }
 
 // How many columns or rows of text one step on the chart's grid takes.
 const scale = 4
@@ -18,6 +18,11 @@ pub fn letter(island: Island) -> Char {
 
 pub fn letters(islands: [Island], separator: Str) -> Text {
   islands.map(island => "{letter(island)}").join(separator)
+}
+
+// Spells each day as two letters, with boat 1's first.
+pub fn spell_plan(plan: [Boats], separator: Str) -> Text {
+  plan.map(boats => letters([boats.first, boats.second], "")).join(separator)
 }
 
 table wind_label(wind: Wind) -> Str {

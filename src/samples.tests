@@ -1,5 +1,7 @@
 // Hand-made values that the tests of several modules share.
 import ./chart { Chart, Spot }
+import ./command
+import ./puzzle { Number, Puzzle }
 import ./voyage { Archipelago, Boats, Voyage }
 
 pub const a = 0
@@ -21,5 +23,15 @@ pub fn small_voyage(plan: [(Int, Int)]) -> Voyage {
   sea = Archipelago { chart: small_chart(), harbor: b, winds: [:east, :north, :west] }
   var sailed = Voyage.new(sea)
   for (first, second) in plan { sailed.sail(Boats { first, second }) }
+  sailed
+}
+
+// A plan in a numbered archipelago, as the player would type it.
+pub fn voyage_in(number: Number, plan: Str) -> Voyage {
+  var sailed = Voyage.new(Puzzle.new(number).answer.sea)
+  if command.parse(plan) is some(:sail(days)) {
+    for boats in days { sailed.sail(boats) }
+  }
+
   sailed
 }
