@@ -15,6 +15,7 @@ pub type Command =
   | answer
   | next
   | visit(Number)
+  | journal
   | help
   | quit
 
@@ -32,6 +33,7 @@ pub fn parse(line: Str) -> Command? {
     ["answer"] => :answer
     ["next"] => :next
     ["visit", number] => :visit(try Number.of(try number.to_int()))
+    ["journal"] => :journal
     ["help" | "?"] => :help
     ["quit" | "q"] => :quit
     else => :sail(try parse_days(words))

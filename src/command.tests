@@ -14,6 +14,7 @@ test "commands are words" {
   expect parse(each("undo", "u", "undo 1")) == :undo(1)
   expect parse(each("undo 3", "u 3")) == :undo(3)
   expect parse("visit 12") == :visit(12)
+  expect parse(each("journal", "Journal")) == :journal
   expect parse(each("help", "?")) == :help
   expect parse(each("QUIT", "q")) == :quit
 }

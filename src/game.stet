@@ -3,6 +3,7 @@ import ./chart { Island }
 import ./command { Command, DayCount }
 import ./crown
 import ./hint
+import ./journal { Help, Journal }
 import ./picture { letter, letters }
 import ./puzzle { Number, Puzzle }
 import ./voyage { Boats, Refusal, Voyage }
@@ -27,44 +28,73 @@ const commands = """
     answer    give away a whole sure capture
     next      go on to the next archipelago
     visit N   go to archipelago N. From 10 on, they take a full week
+    journal   list your plans and wins, if you started with --journal FILE
     help      show the rules and this list
     quit      leave the game
   """
 
-pub type Game { current: Puzzle, sailed: Voyage }
+pub type Game { current: Puzzle, sailed: Voyage, pub readonly journal: Journal? }
   // The archipelago that's being played is the one that has a sure capture.
   claim @sailed.sea == @current.answer.sea
 
-pub fn Game.new(number: Number) -> Game {
-  claim result.current.number == number and result.sailed.plan.is_empty()
+// Opens an archipelago, with the plan that the journal has for it.
+pub fn Game.new(number: Number, take kept: Journal? = none) -> Game {
+  claim result.current.number == number and result.sailed.plan == kept_plan(old kept, number)
 
   current = Puzzle.new(number)
-  Game { current, sailed: Voyage.new(current.answer.sea) }
+  var sailed = Voyage.new(current.answer.sea)
+  if edit kept is some(book) {
+    book.last_opened = number
+    if book.entries.get(number) is some(entry) { sailed = entry.sailed }
+  }
+
+  Game { current, sailed, journal: kept }
 }
 
-// What each command leaves of the plan.
-spec fn plan_after(before: Game, order: Command) -> [Boats] {
+spec fn kept_plan(kept: Journal?, number: Number) -> [Boats] {
+  if kept is some(book) and book.entries.get(number) is some(entry) {
+    entry.sailed.plan
+  } else {
+    []
+  }
+}
+
+// What each command leaves of the plan, given the archipelago that's open after it.
+spec fn plan_after(before: Game, order: Command, opened: Number) -> [Boats] {
   plan = before.sailed.plan
   match order {
     // A line is taken whole if all of its days are legal, and otherwise not at all.
     :sail(days) => if before.sailed.allows(days) { plan + days } else { plan }
     :undo(days) => if days <= plan.size { plan[..plan.size - days] } else { plan }
-    :restart | :visit(_) => []
-    :next => if before.current.number < Int.max_value() { [] } else { plan }
-    :chart | :winds | :hint | :answer | :help | :quit => plan
+    :restart => []
+    :next if opened == before.current.number => plan
+    :next | :visit(_) => kept_plan(before.journal, opened)
+    :chart | :winds | :hint | :answer | :journal | :help | :quit => plan
   }
 }
 
 pub fn Game.obey(edit self, order: Command) -> Text {
-  claim @sailed.plan == plan_after(old self, order)
+  claim @sailed.plan == plan_after(old self, order, @current.number)
 
   // Only next and visit change the archipelago.
   claim match order {
     :visit(number) => @current.number == number
-    :next if old @current.number < Int.max_value() => @current.number == old @current.number + 1
+    :next if (old self).next_number() is some(number) => @current.number == number
     else => @current == old @current
   }
 
+  reply = @carry_out(order)
+  if edit @journal is some(book) { book.record(@current.number, help_asked(order), @sailed) }
+  reply
+}
+
+table help_asked(order: Command) -> Help {
+  :hint   => :hint
+  :answer => :answer
+  else    => :unaided
+}
+
+fn Game.carry_out(edit self, order: Command) -> Text {
   match order {
     :sail(days) => @sail(days)
     :undo(days) => @undo(days)
@@ -74,15 +104,17 @@ pub fn Game.obey(edit self, order: Command) -> Text {
     :winds => picture.forecast(@sailed)
     :hint => hint.advice(@sailed)
     :answer => @answer()
-    :next => @visit(@current.number.checked_add(1) else return "This is the last archipelago.")
+    :next => @visit(@next_number() else return "This is the last archipelago.")
     :visit(number) => @visit(number)
+    :journal =>
+      @journal?.listing() else "No journal is being kept. Start with --journal FILE to keep one."
     :help => "{rules}\n\n{commands}"
     :quit => "Fair winds!"
   }
 }
 
 fn Game.sail(edit self, days: [Boats]) -> Text {
-  claim @sailed.plan == plan_after(old self, :sail(days))
+  claim @sailed.plan == plan_after(old self, :sail(days), @current.number)
 
   var longer = @sailed
   for done, boats in days {
@@ -122,8 +154,24 @@ fn Game.answer(self) -> Text {
   "From day 1, this plan is a sure capture: {picture.spell_plan(@current.answer.plan, " ")}"
 }
 
+fn Game.has_won(self, number: Number) -> Bool { @journal is some(book) and book.has_won(number) }
+
+// Returns the first archipelago after this one that the journal has no win for.
+fn Game.next_number(self) -> Number? {
+  claim if result is some(next) { next > @current.number and not @has_won(next) }
+  claim every later: Number {
+    if later > @current.number and not @has_won(later) { result is some(next) and next <= later }
+  }
+
+  var number = @current.number
+  loop {
+    number = try number.checked_add(1)
+    if not @has_won(number) { return number }
+  }
+}
+
 fn Game.visit(edit self, number: Number) -> Text {
-  self = Game.new(number)
+  self = Game.new(number, @journal.take())
   @view()
 }
 

@@ -24,7 +24,7 @@ pub fn Journal.new(last_opened: Number = 1) -> Journal { Journal { last_opened, 
 
 // Notes any help that was just asked for in an archipelago, and then the plan as it stands there.
 pub fn Journal.record(edit self, number: Number, asked: Help, sailed: Voyage) {
-  earlier = @entries.get(number)
+  earlier: read Entry? = @entries.get(number)
   var entry = Entry { help: earlier?.help else :unaided, sailed, win: earlier?.win }
   if entry.win is none {
     if Int(asked) > Int(entry.help) { entry.help = asked }
