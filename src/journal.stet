@@ -14,7 +14,7 @@ pub table Help | word: Str | phrase: Str {
 // A voyage carries its archipelago, which is too slow to make again for each line of a listing.
 pub data Entry { help: Help, sailed: Voyage, win: Voyage? }
 
-fn Entry.is_blank(self) -> Bool {
+pub fn Entry.is_blank(self) -> Bool {
   @help is :unaided and @sailed.plan.is_empty() and @win is none
 }
 

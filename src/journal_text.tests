@@ -1,0 +1,108 @@
+const sample = "crown journal at 2\n1 none ED ED,CD,AD\n2 hint BC,GD -\n3 answer - EE,BE,AE,AA\n"
+
+test "the ticket's sample is read, and written back the same" {
+  book = decode(each(sample, sample.trim_end()))
+  expect book.last_opened == 2
+  expect book.listing() == """
+    Archipelago 1: won unaided, ED CD AD
+    Archipelago 2: 2 of 4 days planned with hints
+    Archipelago 3: won with the answer, EE BE AE AA
+    Won: 2. Unaided: 1.
+    """
+  expect encode(book) == sample
+}
+
+test "an empty file is a new journal" { expect encode(decode("")) == "crown journal at 1\n" }
+
+test "every kind of entry is written back the same" {
+  line = each(
+    "1 hint - -",
+    "1 none ED,CD,CF -",
+    "1 none - ED,CD,AD",
+    "1 answer ED,CD,AD ED,CD,AD",
+    "1 hint DE,DC,DA ED,CD,AD",
+    "9223372036854775807 answer - -",
+  )
+  text = "crown journal at 9223372036854775807\n{line}\n"
+  expect encode(decode(text)) == text
+}
+
+test "a file has to begin with the heading" {
+  text = each(
+    "\n",
+    " ",
+    "rope\nbiscuits\n",
+    "1 none ED -\n",
+    "crown journal at \n",
+    "crown journal at 0\n",
+    "crown journal at 01\n",
+    "crown journal at +1\n",
+    "crown journal at 1 \n",
+    "crown journal at 1\r\n",
+    "crown journal at 9223372036854775808\n",
+    "Crown journal at 1\n",
+  )
+  expect decode(text) fails BadLine { line_number: 1, flaw: :bad_heading }
+}
+
+fn refusal(contents: [u8]) -> BadLine {
+  _ = decode(contents) catch bad { return bad }
+  panic("the journal was accepted")
+}
+
+// The line after this one is bad too, and mustn't be the one that's reported.
+fn flaw_in(line: Str) -> Flaw {
+  bad = refusal("crown journal at 1\n1 none ED -\n{line}\nrope\n")
+  expect bad.line_number == 3
+  bad.flaw
+}
+
+test flaw_in {
+  ""                        => :bad_entry
+  "2 hint BC"               => :bad_entry
+  "2 hint BC - -"           => :bad_entry
+  "2 hint BC "              => :bad_entry
+  "2  hint BC -"            => :bad_entry
+  "02 hint BC -"            => :bad_entry
+  "2 unaided BC -"          => :bad_entry
+  "2 hint bc -"             => :bad_entry
+  "2 hint BC, -"            => :bad_entry
+  "2 hint BCGD -"           => :bad_entry
+  "2 hint B,C -"            => :bad_entry
+  "1 hint - -"              => :out_of_order
+  "2 none - -"              => :blank_entry
+  "2 none BC,EE -"          => :illegal_plan
+  "2 none BZ -"             => :illegal_plan
+  "2 none CC,CC,CC,CC,CC -" => :illegal_plan
+  "2 none AA BC,GD,CD,BC"   => :illegal_plan
+  "2 none - BC,GD,CD"       => :false_win
+  "2 none - CC,CC,CC,CC"    => :false_win
+  "2 none - BC,GD,CD,BC,BC" => :false_win
+  "2 none - EE,BE,AE,AA"    => :false_win
+  "2 none BC,GD,CD,BC -"    => :missing_win
+}
+
+test "numbers rise by their value, and not by their spelling" {
+  expect decode("crown journal at 1\n9 hint - -\n10 hint - -\n2 hint - -\n") fails BadLine {
+    line_number: 4,
+    flaw: :out_of_order,
+  }
+}
+
+test "a blank line at the end is refused" {
+  expect decode("{sample}\n") fails BadLine { line_number: 5, flaw: :bad_entry }
+}
+
+test "a byte that isn't text is reported at its own line" {
+  var damaged = copy sample.bytes
+  at = each(0..sample.size)
+  damaged[at] = 0xff
+  expect refusal(damaged).line_number == sample[..at].count("\n") + 1
+}
+
+test "a damaged journal is refused, or else means just what it says" (at: u8, byte: u8) {
+  var damaged = copy sample.bytes
+  damaged[Int(at) % damaged.size] = byte
+  book = decode(damaged) catch _ { return }
+  expect encode(book).bytes == damaged
+}
