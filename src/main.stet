@@ -1,37 +1,53 @@
-// crown [NUMBER]
+// crown [--journal FILE] [NUMBER]
 //
 // Plays The Windblown Crown, reading and printing whole lines.
 import cli
 import io
 import ./command
 import ./game { Game }
+import ./journal_file { JournalFile }
 import ./puzzle { Number }
 
 // Plan a voyage that is certain to catch a crown that blows to another island every night.
 data Options {
-  archipelago: Number = 1,  // the archipelago to start at
+  archipelago: Number?,  // the archipelago to start at
+  journal: cli.File?,    // keep plans and wins in this file, and come back to them
 }
 
-Options is cli.Cli { archipelago as "NUMBER" }
+Options is cli.Cli { archipelago as "NUMBER", journal as "--journal FILE" }
 
 const reminder = "Type an island's letter for each boat, as in A C, or type help."
 
-fn play(number: Number) {
-  var session = Game.new(number), input = io.stdin()
-  Console.print("{game.rules}\n{reminder}\n\n{session.view()}")
+fn start(options: Options) -> (Game, JournalFile?) {
+  name = options.journal else return (Game.new(options.archipelago else 1), none)
+  (file, book) = journal_file.open(name.path())
+  (Game.new(options.archipelago else book.last_opened, book), file)
+}
+
+// Saves first, so that the player is never shown what the journal could still lose.
+fn show(text: Str, session: Game, edit file: JournalFile?) {
+  if session.journal is some(book) and edit file is some(opened) { opened.save(book) }
+  Console.print(text)
+}
+
+fn play(options: Options) {
+  var (session, file) = start(options)
+  var input = io.stdin()
+  show("{game.rules}\n{reminder}\n\n{session.view()}", session, edit file)
   while input.read_line() is some(line) {
     order = command.parse(line.utf8_lossy()) else {
-      Console.print("\n{reminder}")
+      show("\n{reminder}", session, edit file)
       continue
     }
 
-    Console.print("\n{session.obey(order)}")
+    reply = session.obey(order)
+    show("\n{reply}", session, edit file)
     if order is :quit { return }
   }
 }
 
 fn main() -> u8 {
   options = cli.read<Options>("crown") catch e { return cli.report(e) }
-  play(options.archipelago) catch e { return io.report(2, "crown: {e}") }
+  play(options) catch e { return io.report(2, "crown: {e}") }
   0
 }

@@ -1,0 +1,42 @@
+// Keeps a journal in a file, without ever saving over what something else has written there.
+import file_changes { Snapshot }
+import io
+import ./journal { Journal }
+import ./journal_text { BadLine }
+
+// `seen` is what the file held when this game last read or saved it.
+pub type JournalFile { path: Path, seen: Snapshot, has_saved: Bool = false }
+
+pub type Trouble = unreadable(io.Error) | refused(name: Text, BadLine) | unsaved(io.Error)
+
+pub Trouble is Shown {
+  fn text(self) -> LogLine {
+    match self {
+      :unreadable(cause) => "can't read the journal: {cause}"
+      :refused(name, bad) => "{name}: line {bad.line_number}: {bad.flaw.message}"
+      :unsaved(cause) => "can't save the journal: {cause}"
+    }
+  }
+}
+
+// This is the only way to get a JournalFile, so a file that's refused can't be saved.
+pub fn open(path: Path) -> (JournalFile, Journal) {
+  claim never uses files except [files.read]
+
+  seen = file_changes.snapshot(path) catch cause { fail Trouble.unreadable(cause) }
+  book = journal_text.decode(seen.bytes else []) catch bad {
+    fail Trouble.refused(path.display(), bad)
+  }
+
+  (JournalFile { path, seen }, book)
+}
+
+// After the first save, the file is only touched if the journal has changed.
+pub fn JournalFile.save(edit self, book: Journal) {
+  contents = journal_text.encode(book).into_bytes()
+  if @has_saved and @seen.bytes == contents { return }
+
+  @seen.replace_if_unchanged(@path, contents) catch cause { fail Trouble.unsaved(cause) }
+  @seen = Snapshot { bytes: contents }
+  @has_saved = true
+}
