@@ -1,7 +1,9 @@
 // These tests run the real main on a simulated machine.
 import sim
+import tasks
 import server/scenarios {
-  CommandResult, becomes_true, main_host, read_file, run_command, start_command, write_file,
+  CommandResult, HostProcess, becomes_true, main_host, power_loss, read_file, remove_file,
+  run_command, set_disk_fault, start_command, write_file,
 }
 
 fn with_tool(scene: fn()) { scenarios.run(main, autostart: false, scene) }
@@ -206,5 +208,116 @@ test "without the option, no file is touched and nothing is kept" with scenarios
       "No journal is being kept. Start with --journal FILE to keep one.",
     ])
     expect sim.file_operations() == operations
+  })
+}
+
+fn started(arguments: Str) -> HostProcess {
+  process = start_command(arguments)
+  expect becomes_true(1s, () => process.stdout().ends_with("Where to?\n"))
+  process
+}
+
+// The line's change can't be saved, so it gets a message in place of its reply.
+fn check_stops(process: HostProcess, line: Str) {
+  (shown, contents) = (process.stdout(), read_file(file_name))
+  process.type_text("{line}\nchart\n")
+  expect process.wait_for_exit(1s) == 2
+  expect process.stdout() == shown
+  expect process.stderr().starts_with("crown: can't save the journal: \"{file_name}\"")
+  expect read_file(file_name) == contents
+}
+
+test "a change that can't be saved isn't shown" with scenarios {
+  with_tool(() => {
+    write_file(file_name, "crown journal at 1\n1 none ED -\n")
+    process = started(keeping)
+    set_disk_fault(:full)
+    check_stops(
+      process,
+      each("cd", "cd ad", "undo", "restart", "hint", "answer", "next", "visit 3"),
+    )
+  })
+}
+
+test "the first save comes before any output, even if nothing has changed" with scenarios {
+  with_tool(() => {
+    write_file(file_name, "crown journal at 1\n")
+    set_disk_fault(:full)
+    played = run_command(keeping)
+    expect played.exit_code == 2 and played.stdout == ""
+    expect played.stderr.starts_with("crown: can't save the journal: ")
+    expect read_file(file_name) == "crown journal at 1\n"
+  })
+}
+
+test "what something else has done to the file is never overwritten" with scenarios {
+  with_tool(() => {
+    process = started(keeping)
+    match each(0..4) {
+      0 => expect run_command(keeping, input: "ed cd ad\n").exit_code == 0
+      1 => write_file(file_name, "crown journal at 2\n")
+      2 => write_file(file_name, "")
+      else => remove_file(file_name)
+    }
+
+    // There's nothing to save yet.
+    process.type_text("undo\n")
+    expect becomes_true(1s, () => process.stdout().ends_with("There's nothing to undo.\n"))
+    check_stops(process, "ed")
+  })
+}
+
+test "a second game that only looks doesn't stop the first" with scenarios {
+  with_tool(() => {
+    process = started(keeping)
+    check_replies(keeping, "journal\n", [view(1), "Won: 0. Unaided: 0."])
+    process.type_text("ed\nquit\n")
+    expect process.wait_for_exit(1s) == 0
+    expect read_file(file_name) == "crown journal at 1\n1 none ED -\n"
+  })
+}
+
+test "games that run at once keep exactly the wins that they showed" with scenarios {
+  plans = ["ED CD AD", "BC GD CD BC", "EE BE AE AA"]
+  with_tool(() => {
+    games = simulate(only: [], () => tasks.map_index(3, index => {
+      run_command("{keeping} {index + 1}", input: plans[index])
+    }))
+
+    reopened = run_command(keeping, input: "journal\n")
+    expect reopened.exit_code == 0 and games.any(played => played.exit_code == 0)
+    for index, played in games {
+      has_won = played.stdout.contains("you have caught it")
+      expect played.exit_code == if has_won { 0 } else { 2 }
+      expect reopened.stdout.contains("{index + 1}: won unaided, {plans[index]}\n") == has_won
+    }
+  })
+}
+
+test "after a kill, a power cut or a bad disk, the journal has all that was shown" with scenarios {
+  won = "1 hint ED,CD,AD ED,CD,AD\n"
+
+  // Each has a reply, the file that's saved before it, and what a game then starts by showing.
+  steps: List<(Text, Text, Text)> = [
+    (view(1), "crown journal at 1\n", view(1)),
+    ("Try boat 1 at E and boat 2 at D.", "crown journal at 1\n1 hint - -\n", view(1)),
+    (view(1, "ed cd ad"), "crown journal at 1\n{won}", view(1, "ed cd ad")),
+    (view(2), "crown journal at 2\n{won}", view(2)),
+  ]
+  with_tool(() => {
+    played = simulate(() => run_command(keeping, input: "hint\ned cd ad\nnext\n"))
+    shown = steps.count(((reply, _, _)) => played.stdout.contains(reply))
+    if played.exit_code == 0 { expect shown == steps.size }
+
+    // The file may be one step ahead, if the game ended between a save and its reply.
+    power_loss()
+    saved = if read_file(file_name) is some(contents) {
+      (steps.find_where(step => step.1 == contents) else panic("the journal is damaged")) + 1
+    } else {
+      0
+    }
+
+    expect shown <= saved <= shown + 1
+    check_replies(keeping, "", [if saved == 0 { view(1) } else { steps[saved - 1].2 }])
   })
 }
