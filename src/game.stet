@@ -3,9 +3,9 @@ import ./chart { Island }
 import ./command { Command, DayCount }
 import ./crown
 import ./hint
-import ./journal { Help, Journal }
+import ./journal { Help, Journal, has_recorded, keeps_wins }
 import ./picture { letter, letters }
-import ./puzzle { Number, Puzzle }
+import ./puzzle { Number, Puzzle, sea_of }
 import ./voyage { Boats, Refusal, Voyage }
 
 pub const rules = """
@@ -36,15 +36,18 @@ const commands = """
 pub type Game { current: Puzzle, sailed: Voyage, pub readonly journal: Journal? }
   // The archipelago that's being played is the one that has a sure capture.
   claim @sailed.sea == @current.answer.sea
+  claim @sailed.sea == sea_of(@current.number)
+  claim if @journal is some(book) { book.last_opened == @current.number }
 
 // Opens an archipelago, with the plan that the journal has for it.
 pub fn Game.new(number: Number, take kept: Journal? = none) -> Game {
   claim result.current.number == number and result.sailed.plan == kept_plan(old kept, number)
+  claim result.journal?.entries == (old kept)?.entries
 
   current = Puzzle.new(number)
   var sailed = Voyage.new(current.answer.sea)
   if edit kept is some(book) {
-    book.last_opened = number
+    book.turn_to(number)
     if book.entries.get(number) is some(entry) { sailed = entry.sailed }
   }
 
@@ -52,11 +55,7 @@ pub fn Game.new(number: Number, take kept: Journal? = none) -> Game {
 }
 
 spec fn kept_plan(kept: Journal?, number: Number) -> [Boats] {
-  if kept is some(book) and book.entries.get(number) is some(entry) {
-    entry.sailed.plan
-  } else {
-    []
-  }
+  if kept is some(book) { book.plan_in(number) } else { [] }
 }
 
 // What each command leaves of the plan, given the archipelago that's open after it.
@@ -83,6 +82,14 @@ pub fn Game.obey(edit self, order: Command) -> Text {
     else => @current == old @current
   }
 
+  // Play keeps the journal up to date, and never loses or alters a win.
+  claim match (old @journal, @journal) {
+    (some(before), some(after)) => keeps_wins(before, after)
+      and has_recorded(before, after, @current.number, help_asked(order), @sailed)
+    (none, none) => true
+    else => false
+  }
+
   reply = @carry_out(order)
   if edit @journal is some(book) { book.record(@current.number, help_asked(order), @sailed) }
   reply
@@ -92,6 +99,13 @@ table help_asked(order: Command) -> Help {
   :hint   => :hint
   :answer => :answer
   else    => :unaided
+}
+
+// No command but hint or answer stops a win from being unaided, and a hint never counts as the
+// answer.
+claim every order: Command {
+  (help_asked(order) is :unaided) == (order is not :hint | :answer)
+    and (help_asked(order) is :answer) == (order is :answer)
 }
 
 fn Game.carry_out(edit self, order: Command) -> Text {

@@ -33,6 +33,9 @@ pub fn open(path: Path) -> (JournalFile, Journal) {
 
 // After the first save, the file is only touched if the journal has changed.
 pub fn JournalFile.save(edit self, book: Journal) {
+  claim never uses files except [Snapshot.replace_if_unchanged]
+  claim if succeeds { Snapshot.replace_if_unchanged never failed }
+
   contents = journal_text.encode(book).into_bytes()
   if @has_saved and @seen.bytes == contents { return }
 

@@ -3,7 +3,7 @@ import ./chart { Island }
 import ./crown
 import ./journal { Entry, Help, Journal }
 import ./picture
-import ./puzzle { Number, Puzzle }
+import ./puzzle { Number, sea_of }
 import ./voyage { Archipelago, Boats, Voyage }
 
 const heading = "crown journal at "
@@ -43,7 +43,7 @@ pub fn decode(contents: [u8]) -> Journal {
   for index, line in (contents.strip_suffix("\n") else contents).split('\n').list() {
     {
       if index == 0 {
-        book.last_opened = parse_heading(line) else fail Flaw.bad_heading
+        book.turn_to(parse_heading(line) else fail Flaw.bad_heading)
       } else {
         previous = add_line(edit book, line, previous)
       }
@@ -71,7 +71,11 @@ fn add_line(edit book: Journal, line: [u8], previous: Int) -> Number {
 type Fields { number: Number, help: Help, plan: List<Boats>, win: List<Boats> }
 
 fn check_entry(fields: Fields) -> Entry {
-  sea = Puzzle.new(fields.number).answer.sea
+  claim if succeeds {
+    result.sailed.sea == sea_of(fields.number) and result.is_true()
+  }
+
+  sea = sea_of(fields.number)
   sailed = replay(sea, fields.plan) catch _ { fail Flaw.illegal_plan }
   var entry = Entry { help: fields.help, sailed, win: none }
   if not fields.win.is_empty() {

@@ -16,6 +16,10 @@ data Options {
 
 Options is cli.Cli { archipelago as "NUMBER", journal as "--journal FILE" }
 
+// The one way to write a file is to save a journal that was opened, and so wasn't refused.
+claim never uses files except [files.read, JournalFile.save]
+claim never uses Console except [show, cli.read, cli.report]
+
 const reminder = "Type an island's letter for each boat, as in A C, or type help."
 
 fn start(options: Options) -> (Game, JournalFile?) {
@@ -26,6 +30,12 @@ fn start(options: Options) -> (Game, JournalFile?) {
 
 // Saves first, so that the player is never shown what the journal could still lose.
 fn show(text: Str, session: Game, edit file: JournalFile?) {
+  claim before Console.print(_) {
+    if session.journal is some(kept) and old file is not none {
+      JournalFile.save(book: kept) returned _
+    }
+  }
+
   if session.journal is some(book) and edit file is some(opened) { opened.save(book) }
   Console.print(text)
 }

@@ -63,6 +63,8 @@ pub fn Puzzle.new(number: Number) -> Puzzle {
   }
 }
 
+pub fn sea_of(number: Number) -> Archipelago { Puzzle.new(number).answer.sea }
+
 // Grows a chart outward from the middle of the grid, and then closes some loops.
 fn draw_chart(edit rng: Rng, recipe: Recipe) -> Chart {
   var spots: List<Spot> = [Spot { east: 6, south: 1 }], links = List<Link>()
