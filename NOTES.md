@@ -49,6 +49,9 @@
   last check and its rename is lost.
 - A save makes hidden files beside the journal, so its folder has to exist and be writable. A kill may
   leave one behind, which does no harm.
+- A new journal can be read only by its owner. An existing one keeps its permissions.
+- The journal may be one change ahead of what I was shown, if the game is killed or the disk fails
+  just after the new file has taken the old one's place.
 - The game exits with 0 at `quit` or the end of its input, won or not, and with 2 for a wrong argument
   or input that can't be read. If output can't be written, as on a full disk, it plays on, and then
   says so and exits with 101. A closed pipe ends it at once, quietly, with 141.

@@ -39,7 +39,30 @@ shown how the crown gets away:
     The crown can escape this plan: C → A → D → A
 
 The other commands are `undo [N]`, `restart`, `chart`, `winds` (every hop, night by night), `hint`,
-`answer`, `next`, `visit N`, `help` and `quit`.
+`answer`, `next`, `visit N`, `journal`, `help` and `quit`.
+
+## Keeping a journal
+    tmp/main --journal voyages.txt
+
+This keeps your plan in each archipelago, your first win there, and the most help that you asked for
+before that win. The game starts where you left off, unless you give a number. `visit` and `next`
+bring back your plan, and `next` skips what you've won. `journal` lists it all:
+
+    Archipelago 1: won unaided, ED CD AD
+    Archipelago 2: 2 of 4 days planned with hints
+    Won: 1. Unaided: 1.
+
+The file is plain text. It has the archipelago last opened, and then each one's number, help (`none`,
+`hint` or `answer`), plan and first win, with `-` for no days:
+
+    crown journal at 2
+    1 none ED ED,CD,AD
+    2 hint BC,GD -
+
+A missing or empty file is a new journal. Each change is saved before its reply is printed. The game
+says why and exits with 2 if the file can't be read or saved, has a bad line, or has been changed by
+something else, such as a second game. Every line is checked at the start, which takes about three
+seconds for 1,000 archipelagos. Without `--journal`, no file is touched.
 
 ## What's proved
 These hold for every chart, list of winds and plan.
@@ -51,8 +74,9 @@ These hold for every chart, list of winds and plan.
 - No boat sails more than one passage a day, and no plan runs past the days allowed.
 - A line of days is taken whole if all of its days are legal, and otherwise changes nothing.
   `undo N` takes back exactly the last N days, or nothing if the plan has fewer. `restart` empties
-  the plan. `next` and `visit` go to the right number with an empty plan, and no other command
-  changes the archipelago or the plan. Which archipelago a number gives is only tested.
+  the plan. `visit` goes to its number, and `next` to the first larger one that the journal has no
+  win for, if there is one. Both bring back the journal's plan, or else start an empty one. No other
+  command changes the archipelago or the plan. Which archipelago a number gives is only tested.
 - The solver's plans are legal, and are sure captures. It misses none: if any plan can win from
   where you are, the solver's takes no more days. It handles charts of up to 64 islands, and on
   those it always finishes, and never crashes.
@@ -62,9 +86,19 @@ These hold for every chart, list of winds and plan.
   including that day can win. A plan that can still win is never told that it went wrong.
 - Every archipelago has a sure capture within its days, and none with a day to spare. Its wind
   changes every night.
+- In the journal that a game holds, even one read from a file, every plan is legal, every win is a
+  sure capture of its archipelago, and no plan wins without a win being recorded.
+- Each command leaves the open archipelago and its plan in that journal. The first winning plan
+  becomes the win, and no command loses or alters it or its help. Until then, help is the most that
+  was asked for there, so a win is unaided exactly when no `hint` or `answer` came before it.
+  Carrying all of this to the file and back is only tested.
+- Opening a journal writes nothing, whether or not it's refused. A game that has a journal and its
+  file prints a reply only after the step that saves has succeeded. What that step leaves on the disk
+  is only tested.
 
-The proofs begin once a command has been read, and stop before anything is put into words. They're
-about calls that finish, and take as given which way each wind blows.
+The proofs of play begin once a command has been read, and stop before anything is put into words.
+They're about calls that finish, and take as given which way each wind blows, and that making an
+archipelago comes to an end.
 
 ## What's checked as it runs
 - Every passage joins two different islands, and every island has a passage.
@@ -80,4 +114,9 @@ about calls that finish, and take as given which way each wind blows.
   with trying every plan, on up to 15 islands and 7 days.
 - That a number always gives the same archipelago, and that making it comes to an end. The first 500
   are pinned, and so are 15 larger ones, including the largest.
+- The journal's listing, the file's form, which line a refusal names, and where a game starts. Runs
+  of several sessions are compared with a model, reply by reply, and so is the file after each.
+- That the journal opens again with all that was shown, after a kill, a power cut or a failing disk,
+  and that games which share a file never overwrite each other.
+- That replies stay quick with 1,000 archipelagos in the journal.
 - The exit codes.
