@@ -1,11 +1,11 @@
 # Notes
 
 ## Open questions about the spec
-- **Should a journal that's removed during play be written again?** Removing it counts as a change by
-  something else, so the next save stops the game with 2. The alternative is to make the file anew.
-- **How exact is the journal's form?** It has to be just as the game writes it, except that its last
-  newline may be missing. So small letters, extra spaces, blank lines, CR LF, `01` and a line with
-  nothing to keep, `4 none - -`, are all refused. The alternative is to tidy such a file on saving.
+- **What if `change N` leaves the next day out of a boat's reach?** The ticket only refuses islands
+  that can't be reached on day N. But the later days have to stay, and no boat may sail two passages
+  (rules 6 and 11), so this change is refused too. In archipelago 1, after `ED CD AD`, `change 2 E D`
+  gets `On day 3, boat 1 has no passage from E to A. The plan is unchanged.` The alternative is to
+  drop the later days, which would break rule 11.
 
 ## Rules that must always hold
 1. The shaded islands are exactly those that the crown could have reached without being found.
@@ -20,6 +20,8 @@
 9. However the game ends, even if it's killed, the journal opens again with everything that I had
    been shown, and with the same shading and verdict.
 10. A file that's refused is never changed.
+11. `change` alters no day but the one that I name.
+12. The shading and the verdict that I see are those of the plan in the logbook.
 
 ## Other rules
 - A number always gives the same archipelago, and its quickest capture takes every day allowed.
@@ -37,14 +39,24 @@
 - A line of several days is taken whole if all of its days are legal, and otherwise not at all.
 - `undo N` changes nothing if the plan has fewer than N days, and nor does `next` at the largest
   number.
+- `change N A C` works on an unfinished, failed or winning plan, and may name the islands that the day
+  already has. It changes nothing if, checked in this order, the line lacks a day of 1 or more and
+  exactly one pair of islands, the plan is empty, N is past its last day, the islands would have been
+  refused on the morning of day N, or a boat couldn't sail on from them to day N + 1's.
+- A number of 2^63 or more gets the reminder, after `change` as after `undo` or `visit`.
+- `undo` takes back the plan's last day, and not the last `change`.
 - A hint suggests a day while the plan can still win. Otherwise it names the first day after which no
   sure capture was left.
 - Commands and letters may be in either case, and an empty line shows the chart again.
 - Every `hint` before the first win counts as help, even one that only says where the plan went wrong.
-  `help` and `winds` don't count.
+  `help`, `winds` and `change` don't count, and a first win that `change` makes is recorded.
 - `next` only looks at larger numbers. With a journal, `visit` to the open archipelago keeps its plan.
 - A command that changes nothing in the journal saves nothing, so it's answered even if the file has
   changed. A file with the same bytes hasn't changed, so a second game that only looks stops nobody.
+- A journal that's removed during play isn't written again. The next save stops the game with 2.
+- A journal has to be just as the game writes it, except that its last newline may be missing. So small
+  letters, extra spaces, blank lines, CR LF, `01` and a line with nothing to keep, `4 none - -`, are
+  all refused.
 - Games take turns to save. Another program doesn't, so what it writes in the instant between a save's
   last check and its rename is lost.
 - A save makes hidden files beside the journal, so its folder has to exist and be writable. A kill may
