@@ -5,8 +5,12 @@ import ./voyage { Boats }
 
 pub type DayCount = Int where it >= 1
 
+// As in the logbook, the first day is 1.
+pub type DayNumber = Int where it >= 1
+
 pub type Command =
   | sail(days: List<Boats>)
+  | change(day: DayNumber, to: Boats)
   | undo(DayCount)
   | restart
   | chart
@@ -25,6 +29,10 @@ pub fn parse(line: Str) -> Command? {
   words = plain.words().list()
   match words {
     [] | ["chart"] => :chart
+    ["change", day, ..] => {
+      [to] = try parse_days(words[2..]) else return none
+      :change(try DayNumber.of(try day.to_int()), to)
+    }
     ["undo" | "u"] => :undo(1)
     ["undo" | "u", count] => :undo(try DayCount.of(try count.to_int()))
     ["restart"] => :restart

@@ -1,6 +1,6 @@
 // A session of play, which answers each command with some lines of text.
 import ./chart { Island }
-import ./command { Command, DayCount }
+import ./command { Command, DayCount, DayNumber }
 import ./crown
 import ./hint
 import ./journal { Help, Journal, has_recorded, keeps_wins }
@@ -20,6 +20,8 @@ pub const rules = """
 const commands = """
   Commands:
     A C       send boat 1 to A and boat 2 to C. For several days, type AC BC ...
+    change N A C
+              send them to A and C on day N instead, and keep the other days
     undo [N]  take back the last day, or the last N
     restart   take back the whole plan
     chart     show the chart again
@@ -64,6 +66,9 @@ spec fn plan_after(before: Game, order: Command, opened: Number) -> [Boats] {
   match order {
     // A line is taken whole if all of its days are legal, and otherwise not at all.
     :sail(days) => if before.sailed.allows(days) { plan + days } else { plan }
+    :change(day, to) if before.sailed.allows_instead(day - 1, to) =>
+      plan[..day - 1] + [to] + plan[day..]
+    :change(_, _) => plan
     :undo(days) => if days <= plan.size { plan[..plan.size - days] } else { plan }
     :restart => []
     :next if opened == before.current.number => plan
@@ -74,6 +79,13 @@ spec fn plan_after(before: Game, order: Command, opened: Number) -> [Boats] {
 
 pub fn Game.obey(edit self, order: Command) -> Text {
   claim @sailed.plan == plan_after(old self, order, @current.number)
+
+  // Change alters no day but the one that I name.
+  claim if order is :change(named, _) {
+    @sailed.plan.size == old @sailed.plan.size and every day in 0..@sailed.plan.size {
+      day + 1 == named or @sailed.plan[day] == (old @sailed.plan)[day]
+    }
+  }
 
   // Only next and visit change the archipelago.
   claim match order {
@@ -110,7 +122,8 @@ claim every order: Command {
 
 fn Game.carry_out(edit self, order: Command) -> Text {
   match order {
-    :sail(days) => @sail(days)
+    :sail(days) => @sail_after(@sailed.plan.size, days)
+    :change(day, to) => @change(day, to)
     :undo(days) => @undo(days)
     :restart => @rewind(0)
     :chart => @view()
@@ -127,17 +140,19 @@ fn Game.carry_out(edit self, order: Command) -> Text {
   }
 }
 
-fn Game.sail(edit self, days: [Boats]) -> Text {
-  claim @sailed.plan == plan_after(old self, :sail(days), @current.number)
+// Plans these days in place of all but the first `kept`, unless one of them is refused.
+fn Game.sail_after(edit self, kept: Size, days: [Boats]) -> Text {
+  require kept <= @sailed.plan.size
 
-  var longer = @sailed
+  var draft = @sailed
+  draft.rewind(kept)
   for done, boats in days {
-    invariant longer.sea == @sailed.sea and longer.plan == @sailed.plan + days[..done]
+    invariant draft.sea == @sailed.sea and draft.plan == @sailed.plan[..kept] + days[..done]
 
-    longer.sail(boats) catch refusal { return "{explain(refusal, longer)} The plan is unchanged." }
+    draft.sail(boats) catch refusal { return "{explain(refusal, draft)} The plan is unchanged." }
   }
 
-  @sailed = longer
+  @sailed = draft
   @view()
 }
 
@@ -149,12 +164,21 @@ fn explain(refusal: Refusal, sailed: Voyage) -> Text {
   }
 }
 
+fn Game.change(edit self, day: DayNumber, to: Boats) -> Text {
+  planned = @sailed.plan.size
+  if planned == 0 { return "There's nothing to change." }
+  if day > planned { return too_few_days(planned) }
+
+  // The later days are sailed again, since the next one may now be out of a boat's reach.
+  @sail_after(day - 1, [to] + @sailed.plan[day..])
+}
+
+fn too_few_days(planned: Size) -> Text { "The plan has only {planned.with_noun("day", "days")}." }
+
 fn Game.undo(edit self, days: DayCount) -> Text {
   planned = @sailed.plan.size
   if planned == 0 { return "There's nothing to undo." }
-  if days > planned {
-    return "The plan has only {planned.with_noun("day", "days")}."
-  }
+  if days > planned { return too_few_days(planned) }
 
   @rewind(planned - days)
 }

@@ -44,6 +44,41 @@ test "days can be taken back, even after the plan has failed" {
   expect reply("ed; undo 2") == "The plan has only 1 day."
 }
 
+test "a changed plan is shown as if it had been typed, whether unfinished, failed or winning" {
+  (script, plan) = each(
+    ("ed cd; change 1 ef", "ef cd"),
+    ("ed cf ad; change 2 cd", "ed cd ad"),
+    ("ed cd ad; change 3 cf", "ed cd cf"),
+    ("ed cd ad; change 2 cd", "ed cd ad"),
+  )
+  expect reply(script) == reply(plan)
+}
+
+test "change needs a day that's been planned, before it looks at the islands" {
+  expect reply("change {each(1, 4)} {each("ed", "zz")}") == "There's nothing to change."
+  expect reply("ed cd; change {each(3, 4, Int.max_value())} zz") == "The plan has only 2 days."
+}
+
+test "a change is refused if the boats can't get there, or can't go on to the next day" {
+  (line, reason) = each(
+    ("1 cd", "On day 1, boat 1 has no passage from F to C."),
+    ("3 ae", "On day 3, boat 2 has no passage from D to E."),
+    ("2 cz", "There is no island Z."),
+    ("1 fd", "On day 2, boat 1 has no passage from F to C."),
+    ("1 ee", "On day 2, boat 2 has no passage from E to D."),
+    ("2 ed", "On day 3, boat 1 has no passage from E to A."),
+    // Boat 1 couldn't go on to day 3, but what's wrong with day 2 itself comes first.
+    ("2 ec", "On day 2, boat 2 has no passage from D to C."),
+    ("2 ez", "There is no island Z."),
+  )
+  expect reply("ed cd ad; change {line}") == "{reason} The plan is unchanged."
+  expect reply("ed cd ad; change {line}; chart") == reply("ed cd ad")
+}
+
+test "undo takes back the last day, and not the last change" {
+  expect reply("ed cd; change 1 ef; undo") == reply("ef")
+}
+
 test "another archipelago starts with an empty plan" {
   expect reply("ed; next") == Game.new(2).view()
   expect reply("ed; visit 5") == Game.new(5).view()
@@ -68,7 +103,7 @@ test "asking for help leaves the plan alone" {
 test "help gives the rules, and lists every command" {
   help = reply("help")
   expect help.starts_with(rules)
-  for name in "undo restart chart winds hint answer next visit journal help quit".words() {
+  for name in "change undo restart chart winds hint answer next visit journal help quit".words() {
     expect help.contains("\n  {name} ")
   }
 }
@@ -119,4 +154,18 @@ test "only hint and answer count as help, and only where they're asked for" {
 
 test "a refused line wins nothing, even if it begins with a win" {
   expect journaled("ed cd ad ad; journal") == "Won: 0. Unaided: 0."
+}
+
+test "change isn't help, and only the first win that it makes is recorded" {
+  script = "ed cf ad; change 2 cd"
+  listing = "Archipelago 1: won unaided, ED CD AD\nWon: 1. Unaided: 1."
+  expect journaled("{script}; journal") == listing
+  expect journaled("{script}; change 2 cf; change 3 cd; change 2 cd; journal") == listing
+  expect journaled("hint; {script}; journal").starts_with("Archipelago 1: won with hints, ED CD AD")
+}
+
+test "a refused change wins nothing, even if sailing two passages would catch the crown" {
+  // ED CD DA searches the same islands as the answer, but no passage leads from C to D.
+  expect journaled("ed fd da; change 2 cd; journal")
+    == "Archipelago 1: 3 of 3 days planned unaided\nWon: 0. Unaided: 0."
 }

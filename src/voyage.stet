@@ -45,6 +45,13 @@ pub spec fn Voyage.allows(self, days: [Boats]) -> Bool {
   }
 }
 
+// The plan has this day, and the boats could sail to these islands on it, and on to the next day's.
+pub spec fn Voyage.allows_instead(self, day: Int, to: Boats) -> Bool {
+  0 <= day < @plan.size
+    and is_days_sail(@sea.chart, moorings(@sea.harbor, @plan, day), to)
+    and (day == @plan.size - 1 or is_days_sail(@sea.chart, to, @plan[day + 1]))
+}
+
 pub fn Voyage.new(take sea: Archipelago) -> Voyage { Voyage { sea, plan: [] } }
 
 pub fn Voyage.days_left(self) -> Int { @sea.winds.size - @plan.size }
