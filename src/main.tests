@@ -43,6 +43,9 @@ table Typed    | line: Str {
   refused_day  | "z z"
   typo         | "udno"
   blank        | ""
+  change_early | "change 1 ef"
+  change_later | "change 2 cd"
+  change_last  | "change 3 ad"
   undo         | "undo"
   restart      | "restart"
   winds        | "winds"
@@ -92,6 +95,82 @@ fn transcript(replies: [Text]) -> Text { "{game.rules}\n{reminder}\n\n{replies.j
 
 fn check_replies(arguments: Str, input: Str, replies: [Text]) {
   expect run_command(arguments, input: input) == CommandResult { stdout: transcript(replies) }
+}
+
+test "change mends a failed plan, or spoils a winning one" with scenarios {
+  with_tool(() => {
+    check_replies("", "ed cf ad\nchange 2 c d\n", [
+      view(1),
+      view(1, "ed cf ad"),
+      view(1, "ed cd ad"),
+    ])
+    check_replies("10", "gg gb fg gh fd ed fi\nCHANGE 2 FB\nchange 7 f,d\n", [
+      view(10),
+      view(10, "gg gb fg gh fd ed fi"),
+      view(10, "gg fb fg gh fd ed fi"),
+      view(10, "gg fb fg gh fd ed fd"),
+    ])
+  })
+}
+
+test "undo and hint go on from the changed plan" with scenarios {
+  with_tool(() => check_replies("2", "cc gd cd\nchange 1 bc\nundo\nhint\n", [
+    view(2),
+    view(2, "cc gd cd"),
+    view(2, "bc gd cd"),
+    view(2, "bc gd"),
+    "Try boat 1 at C and boat 2 at D.",
+  ]))
+}
+
+test "a refused change says why, and leaves the plan alone" with scenarios {
+  input = "change 1 e d\ned\nchange 2 c d\ncd\nchange 3 z z\nchange 2 b d\nchange 2 c z\nchart\n"
+  with_tool(() => check_replies("", input, [
+    view(1),
+    "There's nothing to change.",
+    view(1, "ed"),
+    "The plan has only 1 day.",
+    view(1, "ed cd"),
+    "The plan has only 2 days.",
+    "On day 2, boat 1 has no passage from E to B. The plan is unchanged.",
+    "There is no island Z. The plan is unchanged.",
+    view(1, "ed cd"),
+  ]))
+}
+
+test "a mistyped change gets the reminder, even with an empty plan" with scenarios {
+  typos = "change 1\nchange 0 e d\nchange 1 e\nchange 1 ed cd\nchange e d\n"
+  with_tool(() => check_replies("", "change\ned\n{typos}change 1 e d\n", [
+    view(1),
+    reminder,
+    view(1, "ed"),
+    reminder,
+    reminder,
+    reminder,
+    reminder,
+    reminder,
+    view(1, "ed"),
+  ]))
+}
+
+test "the journal keeps a changed plan, and the first win that a change made" with scenarios {
+  listing = "Archipelago 1: won unaided, ED CD AD\nWon: 1. Unaided: 1."
+  with_tool(() => {
+    write_file(file_name, "crown journal at 1\n1 none ED,CD,CF -\n")
+    check_replies(keeping, "change 3 a d\njournal\nchange 2 c f\n", [
+      view(1, "ed cd cf"),
+      view(1, "ed cd ad"),
+      listing,
+      view(1, "ed cf ad"),
+    ])
+    check_replies(keeping, "change 3 c d\nchange 2 c d\njournal\n", [
+      view(1, "ed cf ad"),
+      view(1, "ed cf cd"),
+      view(1, "ed cd cd"),
+      listing,
+    ])
+    expect read_file(file_name) == "crown journal at 1\n1 none ED,CD,CD ED,CD,AD\n"
+  })
 }
 
 test "three sessions share one journal" with scenarios {
@@ -234,7 +313,7 @@ test "a change that can't be saved isn't shown" with scenarios {
     set_disk_fault(:full)
     check_stops(
       process,
-      each("cd", "cd ad", "undo", "restart", "hint", "answer", "next", "visit 3"),
+      each("cd", "cd ad", "change 1 ef", "undo", "restart", "hint", "answer", "next", "visit 3"),
     )
   })
 }
@@ -386,6 +465,7 @@ table Move          | lines: Str {
   win_1             | "visit 1\nrestart\ned cd ad"
   win_1_another_way | "visit 1\nrestart\nde dc da"
   lose_1            | "visit 1\nrestart\ned cd cf"
+  win_1_by_changing | "visit 1\nrestart\ned cf ad\nchange 2 cd"
   begin_2           | "visit 2\nbc gd"
   finish_2          | "visit 2\ncd bc"
   win_3             | "visit 3\nee be ae aa"
