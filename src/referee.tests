@@ -337,3 +337,98 @@ test "any archipelago passes the referee" (number: Number) {
   set_time_limit(120s)
   _ = play_and_check(number, 0.1)
 }
+
+// Returns the referee of the same archipelago once this plan has been sailed from day 1.
+fn Referee.replayed(self, plan: [Fleet]) -> Referee {
+  var referee = Referee {
+    screen: @screen,
+    winds: @winds,
+    trails: @screen.places.keys().map(island => "{island}"),
+  }
+
+  for searched in plan { referee.sail(searched) }
+  referee
+}
+
+// Says why a plan isn't legal, going by its earliest fault.
+fn Screen.fault_in(self, plan: [Fleet]) -> Text? {
+  var boats = @boats
+  for done, searched in plan {
+    for (boat, from, to) in [(1, boats.0, searched.0), (2, boats.1, searched.1)] {
+      if not @places.has(to) { return "There is no island {to}." }
+      if not @within_reach(from).has(to) {
+        return "On day {done + 1}, boat {boat} has no passage from {from} to {to}."
+      }
+    }
+
+    boats = searched
+  }
+
+  none
+}
+
+// Types a change to one of the plan's days, and follows it if the plan is still legal.
+fn Referee.check_change(edit self, edit session: Game, day: Int, to: Fleet) {
+  var plan = copy @plan
+  plan[day - 1] = to
+  reply = enter(edit session, "change {day} {to.0} {to.1}")
+  if @screen.fault_in(plan) is some(reason) {
+    expect reply == "{reason} The plan is unchanged."
+  } else {
+    self = @replayed(plan)
+    expect reply == session.view()
+  }
+
+  @check_view(session.view())
+}
+
+test "every change to an unfinished, a failed and a winning plan passes the referee" {
+  var session = Game.new(1), referee = Referee(session.view())
+  for day in each("ED", "ED CD", "ED CF AD", "ED CD AD").words() {
+    _ = enter(edit session, day)
+    referee.sail((Char(day[0]), Char(day[1])))
+  }
+
+  // There's no island G.
+  for day in 1..=referee.plan.size {
+    for first in "ABCDEFG".chars {
+      for second in "ABCDEFG".chars {
+        var trial = copy session, judge = copy referee
+        judge.check_change(edit trial, day, (first, second))
+      }
+    }
+  }
+}
+
+// Plans a day at a time, and tries a few changes after each. Most of them are within reach on their
+// own morning, so it's the next day that decides.
+fn change_and_check(number: Int) {
+  var session = Game.new(number), rng = random.new(number), referee = Referee(session.view())
+  while referee.plan.size < referee.winds.size {
+    searched = random_day(edit rng, session.view())
+    _ = enter(edit session, "{searched[0]} {searched[1]}")
+    referee.sail((searched[0], searched[1]))
+    for _ in 0..4 {
+      done = rng.below(referee.plan.size)
+      from = referee.plan[..done].last() else referee.screen.boats
+      to = [from.0, from.1].map(boat => {
+        islands = if rng.chance(0.1) {
+          referee.screen.places.keys()
+        } else {
+          referee.screen.within_reach(boat)
+        }
+
+        rng.choice(islands) else panic("a boat has nowhere to go")
+      })
+
+      referee.check_change(edit session, done + 1, (to[0], to[1]))
+    }
+  }
+}
+
+test "changes pass the referee in archipelagos of every size" { change_and_check(each(1..=12)) }
+
+test "changes pass the referee in any archipelago" (number: Number) {
+  set_time_limit(120s)
+  change_and_check(number)
+}
