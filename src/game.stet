@@ -143,6 +143,9 @@ fn Game.carry_out(edit self, order: Command) -> Text {
 // Plans these days in place of all but the first `kept`, unless one of them is refused.
 fn Game.sail_after(edit self, kept: Size, days: [Boats]) -> Text {
   require kept <= @sailed.plan.size
+  claim if kept == old @sailed.plan.size {
+    @sailed.plan == plan_after(old self, :sail(days), @current.number)
+  }
 
   var draft = @sailed
   draft.rewind(kept)
@@ -165,6 +168,8 @@ fn explain(refusal: Refusal, sailed: Voyage) -> Text {
 }
 
 fn Game.change(edit self, day: DayNumber, to: Boats) -> Text {
+  claim @sailed.plan == plan_after(old self, :change(day, to), @current.number)
+
   planned = @sailed.plan.size
   if planned == 0 { return "There's nothing to change." }
   if day > planned { return too_few_days(planned) }
