@@ -19,8 +19,10 @@ grep -qx 'Won: 1000. Unaided: 1000.' out
 yes 'visit 1
 undo
 ad
+change 2 cf
+change 2 cd
 next
-journal' | head -n 125 | timeout $((start * 10)) "$PROGRAM" --journal large > out
+journal' | head -n 175 | timeout $((start * 10)) "$PROGRAM" --journal large > out
 { echo 'crown journal at 1001'; cat entries; } | cmp - large
 
 # A game that's killed has already saved the win that it showed.

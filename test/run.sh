@@ -14,6 +14,15 @@ grep -q 'you have caught it' out
 grep -q 'There are only 3 days' out
 grep -q 'you have caught it' out
 
+# A change with a million pairs of islands gets the reminder, like the one at the start.
+{
+  printf 'ed cf ad\nchange 2 '
+  yes cf | head -n 1000000 | tr '\n' ' '
+  printf '\nchange 2 cd\n'
+} | "$PROGRAM" > out
+test "$(grep -c 'or type help' out)" = 2
+grep -q 'you have caught it' out
+
 # Archipelagos are drawn until one has a sure capture, so check that one always turns up.
 yes next | head -n 499 | "$PROGRAM" > out
 test "$(grep -c 'dawn of day 1' out)" = 500
