@@ -38,6 +38,10 @@ shown how the crown gets away:
 
     The crown can escape this plan: C → A → D → A
 
+`change N A C` sends the boats to A and C on day N instead, and keeps the other days. Here,
+`change 3 A D` turns the failed plan into a win. A change is refused if a boat couldn't get to its
+island on that day, or couldn't sail on from there to the next day's.
+
 The other commands are `undo [N]`, `restart`, `chart`, `winds` (every hop, night by night), `hint`,
 `answer`, `next`, `visit N`, `journal`, `help` and `quit`.
 
@@ -73,6 +77,8 @@ These hold for every chart, list of winds and plan.
 - The crown always has a hop to another island, so the wind alone never wins the game.
 - No boat sails more than one passage a day, and no plan runs past the days allowed.
 - A line of days is taken whole if all of its days are legal, and otherwise changes nothing.
+  `change` replaces its day if the plan has that day and would still be legal, and otherwise changes
+  nothing. It never alters another day, or the plan's length.
   `undo N` takes back exactly the last N days, or nothing if the plan has fewer. `restart` empties
   the plan. `visit` goes to its number, and `next` to the first larger one that the journal has no
   win for, if there is one. Both bring back the journal's plan, or else start an empty one. No other
@@ -109,6 +115,9 @@ archipelago comes to an end.
   number. Each morning it checks the shading, the boats' marks, the logbook with its Crown row, the
   verdict, the `winds` table, and the islands that each boat is offered and refused. After each game
   it checks that the `answer` wins.
+- That the shading and the verdict on the screen are those of the plan in the logbook, and the words
+  that refuse a `change`. The referee checks both for every change to four plans in archipelago 1,
+  and for runs of changes in archipelagos of any number.
 - That each line which is typed reaches the game and gets its reply, and that a typo loses nothing.
 - The words of a hint, with its day and its `undo`. The referee compares every hint in those games
   with trying every plan, on up to 15 islands and 7 days.
