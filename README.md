@@ -69,42 +69,53 @@ something else, such as a second game. Every line is checked at the start, which
 seconds for 1,000 archipelagos. Without `--journal`, no file is touched.
 
 ## What's proved
-These hold for every chart, list of winds and plan.
+The crown:
 - The islands that are picked for shading are exactly those that the crown could have reached
   without being found.
 - A plan is judged to win exactly when no series of hops escapes it. For any other plan, the escape
   that's found is a legal series of hops that misses every search.
 - The crown always has a hop to another island, so the wind alone never wins the game.
-- No boat sails more than one passage a day, and no plan runs past the days allowed.
-- A line of days is taken whole if all of its days are legal, and otherwise changes nothing.
-  `change` replaces its day if the plan has that day and would still be legal, and otherwise changes
-  nothing. It never alters another day, or the plan's length.
-  `undo N` takes back exactly the last N days, or nothing if the plan has fewer. `restart` empties
-  the plan. `visit` goes to its number, and `next` to the first larger one that the journal has no
-  win for, if there is one. Both bring back the journal's plan, or else start an empty one. No other
-  command changes the archipelago or the plan. Which archipelago a number gives is only tested.
-- The solver's plans are legal, and are sure captures. It misses none: if any plan can win from
-  where you are, the solver's takes no more days. It handles charts of up to 64 islands, and on
-  those it always finishes, and never crashes.
-- You can still win after the day that a hint suggests, or after going back as far as it says. A
-  hint says that you've caught the crown exactly when you have.
-- When a hint picks the day on which your plan went wrong, no plan that begins with yours up to and
-  including that day can win. A plan that can still win is never told that it went wrong.
 - Every archipelago has a sure capture within its days, and none with a day to spare. Its wind
   changes every night.
-- In the journal that a game holds, even one read from a file, every plan is legal, every win is a
-  sure capture of its archipelago, and no plan wins without a win being recorded.
-- Each command leaves the open archipelago and its plan in that journal. The first winning plan
-  becomes the win, and no command loses or alters it or its help. Until then, help is the most that
-  was asked for there, so a win is unaided exactly when no `hint` or `answer` came before it.
-  Carrying all of this to the file and back is only tested.
-- Opening a journal writes nothing, whether or not it's refused. A game that has a journal and its
-  file prints a reply only after the step that saves has succeeded. What that step leaves on the disk
-  is only tested.
 
-The proofs of play begin once a command has been read, and stop before anything is put into words.
-They're about calls that finish, and take as given which way each wind blows, and that making an
-archipelago comes to an end.
+Your plan:
+- It's always legal: no boat sails more than one passage a day, and it never runs past the days
+  allowed.
+- A line of days is taken whole if all of its days are legal, and otherwise changes nothing.
+- `change` replaces its day if the plan has that day and would still be legal, and otherwise changes
+  nothing. It never alters another day, or the plan's length.
+- `undo N` takes back exactly the last N days, or nothing if the plan has fewer. `restart` empties
+  the plan.
+- `visit` goes to its number, and `next` never goes back. You arrive with the plan that the journal
+  has there, or else an empty one. That `next` skips just the archipelagos you've won is only tested.
+- No other command changes the archipelago or the plan.
+
+Hints and answers:
+- If any plan can win from where you are, the search behind `hint` and `answer` finds a legal one
+  that wins as soon as possible. On charts of up to 64 islands, it always finishes and never crashes.
+- You can still win after the day that a hint suggests. A hint says that you've caught the crown
+  exactly when you have.
+- When a hint picks the day on which your plan went wrong, you could still have won that morning, but
+  not after that day's search. A plan that can still win is never told that it went wrong.
+
+The journal, as the game holds it in memory:
+- Every plan is legal, every win is a sure capture of its archipelago, and no plan wins without a win
+  being recorded. That holds even for a journal read from a file.
+- After each command, it has the archipelago that you're in, and your plan there.
+- Your first winning plan in an archipelago becomes its win, with the most help that you had asked
+  for there. So a win is unaided exactly when no `hint` or `answer` came before it. No command loses
+  or alters a win or its help.
+
+The journal's file:
+- Reading and checking it writes nothing. Only saving does.
+- Once the file is open, a reply is printed only after saving has reported success.
+- The rest is only tested: that a bad file is refused and left unchanged, that saving really writes
+  each change, and that the next game reads it all back.
+
+The proofs begin once a command has been read, and don't cover what's printed. So it's only tested
+that the chart, verdict, hint or answer on your screen is the one for your archipelago and plan. The
+proofs take as given which way each wind blows, and that making an archipelago comes to an end.
+Except where it says so above, they don't rule out a crash or a hang.
 
 ## What's checked as it runs
 - Every passage joins two different islands, and every island has a passage.
