@@ -25,3 +25,34 @@ I found no bug.
 - **A journal that something else cuts short at the end of a line opens without a warning.** The first
   two lines of a four-line journal open as a whole one, and the later plans, help and wins are gone.
   The file's form has no end mark to tell by. No kill that I tried left such a file.
+
+## 2027-01-07, a second review, at aaf44f5
+I found no bug. The code is the same as above, so I looked where that review didn't.
+
+### What I tried, on the built program
+- 3,480 runs that each had a kill, a Ctrl-C or an error injected at one system call, covering every
+  call on a file in a session with a new journal and with an existing one. The journal always opened
+  again with all that had been shown, and the next save cleared away any hidden file.
+- 20,000 journals, most with a changed byte or with repeated or shuffled lines, against a separate
+  reader and referee. The same 14,723 were refused, each at the same line, and were left unchanged.
+- Denied permissions on a real disk, for the file and for its folder. Also hard, dangling and looping
+  links, names of 255 bytes or that aren't text, odd arguments, and the journal as the game's own
+  input or output.
+- Two games that take turns step by step, one held up in the middle of a save, a folder that's
+  renamed during play, and a backup that's restored during play. Neither game overwrote the other.
+- Ctrl-C, Ctrl-D, a hang-up, arrow keys and pasted lines on a terminal, and non-blocking pipes.
+- 30,000 commands on journals that passed back and forth between this build and the one before
+  `change`. The replies and files were the same. All 15 given cases pass too.
+- The first 20,000 archipelagos. No two are the same, and each opening screen fits in 80 columns.
+- Large files given as the journal by mistake. 500 MB of noise is refused in 1 s, and 200 MB of empty
+  lines in 4 s, which takes 3.5 GB.
+
+### For the owner to decide
+The two points above still stand. NOTES.md also names these gaps, which I could only reach by
+injecting a delay or a fault:
+- **What another program writes just before a save's rename is lost without a warning.** With the
+  rename held up for 2 s, I appended `3 answer - EE,BE,AE,AA` to the journal while the game saved
+  `ED`. The game exited with 0, and that win was gone. Normally the gap lasts only an instant.
+- **A save that's reported as failed may have changed the file,** though the journal's ticket says to
+  leave it as it is. With the folder's sync failing, `ED CD AD` gets `can't save the journal` and exit
+  code 2, but the win is in the file. Nothing is lost.
