@@ -329,6 +329,27 @@ test "the first save comes before any output, even if nothing has changed" with 
   })
 }
 
+const warning = "The journal may already have your last change.\n"
+
+test "a save that fails at the folder's sync says that the file may have changed" with scenarios {
+  (before, line, after) =
+    each(("", "ED CD AD", "1 none ED,CD,AD ED,CD,AD\n"), ("1 none ED,CD -\n", "restart", ""))
+  with_tool(() => {
+    write_file(file_name, "crown journal at 1\n{before}")
+    process = started(keeping)
+    shown = process.stdout()
+
+    // A save syncs the new file, renames it, and then syncs the folder.
+    main_host().edit_disk(disk => disk.syncs_before_failure = 1)
+    process.type_text("{line}\nchart\n")
+    expect process.wait_for_exit(1s) == 2
+    expect process.stdout() == shown
+    expect read_file(file_name) == "crown journal at 1\n{after}"
+    expect process.stderr()
+      == "crown: can't save the journal: \"{file_name}\": the system reported an error\n{warning}"
+  })
+}
+
 test "what something else has done to the file is never overwritten" with scenarios {
   with_tool(() => {
     process = started(keeping)
