@@ -43,3 +43,8 @@ pub fn JournalFile.save(edit self, book: Journal) {
   @seen = Snapshot { bytes: contents }
   @has_saved = true
 }
+
+// A save has failed with the one reason for which the library doesn't vouch for the old file.
+pub spec fn is_save_in_doubt() -> Bool {
+  any Snapshot.replace_if_unchanged(_, _, _, _) failed cause { cause.reason is :other }
+}

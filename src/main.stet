@@ -5,7 +5,7 @@ import cli
 import io
 import ./command
 import ./game { Game }
-import ./journal_file { JournalFile }
+import ./journal_file { JournalFile, is_save_in_doubt }
 import ./puzzle { Number }
 
 // Plan a voyage that is certain to catch a crown that blows to another island every night.
@@ -21,6 +21,7 @@ claim never uses files except [files.read, JournalFile.save]
 claim never uses Console except [show, cli.read, cli.report]
 
 const reminder = "Type an island's letter for each boat, as in A C, or type help."
+const save_warning = "The journal may already have your last change."
 
 fn start(options: Options) -> (Game, JournalFile?) {
   name = options.journal else return (Game.new(options.archipelago else 1), none)
@@ -57,6 +58,9 @@ fn play(options: Options) {
 }
 
 fn main() -> u8 {
+  // The player is warned exactly when a save that failed may have changed the file.
+  claim is_save_in_doubt() == (any io.print_error(text) returned _ { text.ends_with(save_warning) })
+
   options = cli.read<Options>("crown") catch e { return cli.report(e) }
   play(options) catch e { return io.report(2, "crown: {e}") }
   0

@@ -296,13 +296,15 @@ fn started(arguments: Str) -> HostProcess {
   process
 }
 
-// The line's change can't be saved, so it gets a message in place of its reply.
+// The line's change can't be saved, so it gets a message in place of its reply. The file is known
+// to have been left alone, so there's no second line.
 fn check_stops(process: HostProcess, line: Str) {
   (shown, contents) = (process.stdout(), read_file(file_name))
   process.type_text("{line}\nchart\n")
   expect process.wait_for_exit(1s) == 2
   expect process.stdout() == shown
   expect process.stderr().starts_with("crown: can't save the journal: \"{file_name}\"")
+  expect process.stderr().lines().size == 1
   expect read_file(file_name) == contents
 }
 
@@ -325,11 +327,21 @@ test "the first save comes before any output, even if nothing has changed" with 
     played = run_command(keeping)
     expect played.exit_code == 2 and played.stdout == ""
     expect played.stderr.starts_with("crown: can't save the journal: ")
+    expect played.stderr.lines().size == 1
     expect read_file(file_name) == "crown journal at 1\n"
   })
 }
 
+const save_failed = "crown: can't save the journal: "
 const warning = "The journal may already have your last change.\n"
+
+test "a missing folder stops the first save, with no second line" with scenarios {
+  with_tool(() => {
+    stderr = "{save_failed}\"nowhere/{file_name}\": no such file or folder\n"
+    expect run_command("--journal nowhere/{file_name}", input: "ed cd ad\n")
+      == CommandResult { exit_code: 2, stderr }
+  })
+}
 
 test "a save that fails at the folder's sync says that the file may have changed" with scenarios {
   (before, line, after) =
@@ -346,7 +358,74 @@ test "a save that fails at the folder's sync says that the file may have changed
     expect process.stdout() == shown
     expect read_file(file_name) == "crown journal at 1\n{after}"
     expect process.stderr()
-      == "crown: can't save the journal: \"{file_name}\": the system reported an error\n{warning}"
+      == "{save_failed}\"{file_name}\": the system reported an error\n{warning}"
+  })
+}
+
+// A game that has stopped has left the file as it was, unless it warned that it may have saved it.
+fn check_told_the_truth(stderr: Str, before: Text?, after: Text) {
+  expect stderr.starts_with(save_failed)
+  contents = read_file(file_name)
+  expect contents == before or stderr.ends_with("\n{warning}") and contents == after
+}
+
+// More calls to the disk than a game's start, or a save, ever makes.
+const many_calls = 60
+
+test "whichever call to the disk fails, a change's failed save tells the truth" with scenarios {
+  before = "crown journal at 1\n1 none ED -\n"
+  (line, after) = each(
+    ("cd ad", "crown journal at 1\n1 none ED,CD,AD ED,CD,AD\n"),
+    ("restart", "crown journal at 1\n"),
+  )
+  call = each(0..=many_calls)
+  with_tool(() => {
+    write_file(file_name, before)
+    process = started(keeping)
+    shown = process.stdout()
+    main_host().edit_disk(disk => disk.failing_calls = [call])
+    process.type_text("{line}\n")
+    process.close_input()
+    code = process.wait_for_exit(1s)
+    if call == many_calls {
+      expect main_host().edit_disk(disk => disk.failing_calls.size) == 1
+    }
+
+    main_host().edit_disk(disk => disk.failing_calls = [])
+
+    if code == 0 {
+      expect read_file(file_name) == after and not process.stderr().contains(warning)
+    } else {
+      expect code == 2 and process.stdout() == shown
+      check_told_the_truth(process.stderr(), before, after)
+    }
+  })
+}
+
+test "whichever call to the disk fails, a failed first save tells the truth" with scenarios {
+  before: Text? = each(none, "crown journal at 1\n")
+  after = "crown journal at 2\n"
+  call = each(0..=many_calls)
+  with_tool(() => {
+    if before is some(contents) { write_file(file_name, contents) }
+    main_host().edit_disk(disk => disk.failing_calls = [call])
+    played = run_command("{keeping} 2")
+    if call == many_calls {
+      expect main_host().edit_disk(disk => disk.failing_calls.size) == 1
+    }
+
+    main_host().edit_disk(disk => disk.failing_calls = [])
+
+    if played.exit_code == 0 {
+      expect read_file(file_name) == after and not played.stderr.contains(warning)
+    } else {
+      expect played.exit_code == 2 and played.stdout == ""
+      if played.stderr.starts_with("crown: can't read the journal: ") {
+        expect read_file(file_name) == before and not played.stderr.contains(warning)
+      } else {
+        check_told_the_truth(played.stderr, before, after)
+      }
+    }
   })
 }
 
@@ -408,6 +487,9 @@ test "after a kill, a power cut or a bad disk, the journal has all that was show
     played = simulate(() => run_command(keeping, input: "hint\ned cd ad\nnext\n"))
     shown = steps.count(((reply, _, _)) => played.stdout.contains(reply))
     if played.exit_code == 0 { expect shown == steps.size }
+    if played.stderr.starts_with(save_failed) {
+      check_told_the_truth(played.stderr, steps.get(shown - 1)?.1, steps[shown].1)
+    }
 
     // The file may be one step ahead, if the game ended between a save and its reply.
     power_loss()
