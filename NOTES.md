@@ -22,6 +22,8 @@
 10. A file that's refused is never changed.
 11. `change` alters no day but the one that I name.
 12. The shading and the verdict that I see are those of the plan in the logbook.
+13. If I'm told that a save failed, and not that the journal may have my last change, then that save
+    left the file exactly as it was.
 
 ## Other rules
 - A number always gives the same archipelago, and its quickest capture takes every day allowed.
@@ -63,7 +65,9 @@
   leave one behind, which does no harm.
 - A new journal can be read only by its owner. An existing one keeps its permissions.
 - The journal may be one change ahead of what I was shown, if the game is killed or the disk fails
-  just after the new file has taken the old one's place.
+  just after the new file has taken the old one's place. The old file is never put back.
+- A disk's error doesn't say how far the save got, so every save that fails with `the system reported
+  an error` gets the second line, even the one at the start. No other failure does.
 - The game exits with 0 at `quit` or the end of its input, won or not, and with 2 for a wrong argument
   or input that can't be read. If output can't be written, as on a full disk, it plays on, and then
   says so and exits with 101. A closed pipe ends it at once, quietly, with 141.

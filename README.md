@@ -68,6 +68,13 @@ says why and exits with 2 if the file can't be read or saved, has a bad line, or
 something else, such as a second game. Every line is checked at the start, which takes about three
 seconds for 1,000 archipelagos. Without `--journal`, no file is touched.
 
+A save that fails has left the file exactly as it was, unless the message has this second line:
+
+    The journal may already have your last change.
+
+Then the disk gave an error, and the file may be the old one or the new one. Start the game again to
+see which.
+
 ## What's proved
 The crown:
 - The islands that are picked for shading are exactly those that the crown could have reached
@@ -109,6 +116,8 @@ The journal, as the game holds it in memory:
 The journal's file:
 - Reading and checking it writes nothing. Only saving does.
 - Once the file is open, a reply is printed only after saving has reported success.
+- The game warns that the journal may have your last change exactly when a save has failed with an
+  error that leaves this in doubt. That every other failure leaves the file alone is only tested.
 - The rest is only tested: that a bad file is refused and left unchanged, that saving really writes
   each change, and that the next game reads it all back.
 
@@ -138,5 +147,7 @@ Except where it says so above, they don't rule out a crash or a hang.
   of several sessions are compared with a model, reply by reply, and so is the file after each.
 - That the journal opens again with all that was shown, after a kill, a power cut or a failing disk,
   and that games which share a file never overwrite each other.
+- That a failed save with no warning has left the file as it was. Each of a save's calls to the disk
+  is made to fail in turn.
 - That replies stay quick with 1,000 archipelagos in the journal.
 - The exit codes.

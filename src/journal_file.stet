@@ -19,6 +19,12 @@ pub Trouble is Shown {
   }
 }
 
+// The disk may fail after the new file has taken the old one's place, as when the folder is synced.
+// A save reports any such failure as `other`, and has changed nothing if it gives another reason.
+pub fn Trouble.may_have_changed_file(self) -> Bool {
+  self is :unsaved(cause) and cause.reason is :other
+}
+
 // This is the only way to get a JournalFile, so a file that's refused can't be saved.
 pub fn open(path: Path) -> (JournalFile, Journal) {
   claim never uses files except [files.read]

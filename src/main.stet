@@ -5,7 +5,7 @@ import cli
 import io
 import ./command
 import ./game { Game }
-import ./journal_file { JournalFile, is_save_in_doubt }
+import ./journal_file { JournalFile, Trouble, is_save_in_doubt }
 import ./puzzle { Number }
 
 // Plan a voyage that is certain to catch a crown that blows to another island every night.
@@ -42,6 +42,8 @@ fn show(text: Str, session: Game, edit file: JournalFile?) {
 }
 
 fn play(options: Options) {
+  claim is_save_in_doubt() == (fails Trouble(trouble) and trouble.may_have_changed_file())
+
   var (session, file) = start(options)
   var input = io.stdin()
   show("{game.rules}\n{reminder}\n\n{session.view()}", session, edit file)
@@ -62,6 +64,15 @@ fn main() -> u8 {
   claim is_save_in_doubt() == (any io.print_error(text) returned _ { text.ends_with(save_warning) })
 
   options = cli.read<Options>("crown") catch e { return cli.report(e) }
-  play(options) catch e { return io.report(2, "crown: {e}") }
+  play(options) catch e {
+    if e is Trouble(trouble) and trouble.may_have_changed_file() {
+      // Both lines go in one write, since the first would mislead if a kill left it alone.
+      io.print_error("crown: {trouble}\n{save_warning}")
+      return 2
+    }
+
+    return io.report(2, "crown: {e}")
+  }
+
   0
 }
