@@ -1,3 +1,5 @@
+import sim
+
 const sample = "crown journal at 2\n1 none ED ED,CD,AD\n2 hint BC,GD -\n3 answer - EE,BE,AE,AA\n"
 
 test "the ticket's sample is read, and written back the same" {
@@ -105,4 +107,11 @@ test "a damaged journal is refused, or else means just what it says" (at: u8, by
   damaged[Int(at) % damaged.size] = byte
   book = decode(damaged) catch _ { return }
   expect encode(book).bytes == damaged
+}
+
+test "the empty lines after a bad one take no memory to speak of" {
+  (start, line_number) = each(("", 1), ("crown journal at 1\n", 2))
+  contents = start + "\n".repeat(100_000)
+  expect refusal(contents).line_number == line_number
+  expect sim.bytes_allocated(() => { _ = refusal(contents) }) < 1000
 }
