@@ -109,9 +109,23 @@ test "a damaged journal is refused, or else means just what it says" (at: u8, by
   expect encode(book).bytes == damaged
 }
 
+fn memory_to_refuse(contents: [u8]) -> Int {
+  sim.bytes_allocated(() => { _ = refusal(contents) })
+}
+
 test "the empty lines after a bad one take no memory to speak of" {
   (start, line_number) = each(("", 1), ("crown journal at 1\n", 2))
   contents = start + "\n".repeat(100_000)
   expect refusal(contents).line_number == line_number
-  expect sim.bytes_allocated(() => { _ = refusal(contents) }) < 1000
+  expect memory_to_refuse(contents) < 1000
+}
+
+// A wrong file may have any amount of anything, in any line or field.
+test "a longer run of junk takes no more memory to refuse, wherever it is" {
+  junk = each("\n", "\r\n", " ", ",", "-", "7", "ED,", ",AD", "rope ", "4 hint - -\n")
+  at = each(0..=sample.size)
+  short = sample[..at] + junk.repeat(100) + sample[at..]
+  long = sample[..at] + junk.repeat(2000) + sample[at..]
+  expect refusal(long) == refusal(short)
+  expect memory_to_refuse(long) <= memory_to_refuse(short)
 }
