@@ -19,7 +19,7 @@
    records it as unaided exactly when I had asked for no hint or answer there before it.
 9. However the game ends, even if it's killed, the journal opens again with everything that I had
    been shown, and with the same shading and verdict.
-10. A file that's refused is never changed.
+10. A file that's refused is named with its first bad line, and is never changed.
 11. `change` alters no day but the one that I name.
 12. The shading and the verdict that I see are those of the plan in the logbook.
 13. If I'm told that a save failed, and not that the journal may have my last change, then that save
@@ -59,6 +59,8 @@
 - A journal has to be just as the game writes it, except that its last newline may be missing. So small
   letters, extra spaces, blank lines, CR LF, `01` and a line with nothing to keep, `4 none - -`, are
   all refused.
+- The whole file is read before it's checked, so it has to fit in memory. The first bad line and all
+  that follow it take no more than twice their size.
 - Games take turns to save. Another program doesn't, so what it writes in the instant between a save's
   last check and its rename is lost.
 - A save makes hidden files beside the journal, so its folder has to exist and be writable. A kill may

@@ -149,5 +149,6 @@ Except where it says so above, they don't rule out a crash or a hang.
   and that games which share a file never overwrite each other.
 - That a failed save with no warning has left the file as it was. Each of a save's calls to the disk
   is made to fail in turn.
+- That refusing a large wrong file takes little more memory than the file's own size.
 - That replies stay quick with 1,000 archipelagos in the journal.
 - The exit codes.

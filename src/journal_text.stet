@@ -7,6 +7,7 @@ import ./puzzle { Number, sea_of }
 import ./voyage { Archipelago, Boats, Voyage }
 
 const heading = "crown journal at "
+const no_days = "-"
 
 pub table Flaw | message: LogLine {
   bad_heading  | "expected `crown journal at` and a number"
@@ -24,7 +25,7 @@ pub fn encode(book: Journal) -> Text {
   var text = "{heading}{book.last_opened}\n"
   for number in book.numbers() {
     entry = book.entries[number]
-    win = if entry.win is some(capture) { encode_days(capture.plan) } else { "-" }
+    win = if entry.win is some(capture) { encode_days(capture.plan) } else { no_days }
     text.add("{number} {entry.help.word} {encode_days(entry.sailed.plan)} {win}\n")
   }
 
@@ -32,15 +33,16 @@ pub fn encode(book: Journal) -> Text {
 }
 
 fn encode_days(days: [Boats]) -> Text {
-  if days.is_empty() { "-" } else { picture.spell_plan(days, ",") }
+  if days.is_empty() { no_days } else { picture.spell_plan(days, ",") }
 }
 
-// Takes bytes, so that a line which isn't text is reported like any other.
+// Takes bytes, so that a line which isn't text is reported like any other. A wrong file may be
+// huge, so its lines, fields and days are read where they are, and never gathered into a list.
 pub fn decode(contents: [u8]) -> Journal {
   var book = Journal.new(), previous = 0
   if contents.is_empty() { return book }
 
-  for index, line in (contents.strip_suffix("\n") else contents).split('\n').list() {
+  for index, line in (contents.strip_suffix("\n") else contents).split('\n') {
     {
       if index == 0 {
         book.turn_to(parse_heading(line) else fail Flaw.bad_heading)
@@ -67,8 +69,9 @@ fn add_line(edit book: Journal, line: [u8], previous: Int) -> Number {
   fields.number
 }
 
-// What a line says, before it has been checked against its archipelago.
-type Fields { number: Number, help: Help, plan: List<Boats>, win: List<Boats> }
+// What a line says, before it has been checked against its archipelago. The plan and the win are
+// known to be well spelled.
+type Fields { number: Number, help: Help, plan: [u8], win: [u8] }
 
 fn check_entry(fields: Fields) -> Entry {
   claim if succeeds {
@@ -78,7 +81,7 @@ fn check_entry(fields: Fields) -> Entry {
   sea = sea_of(fields.number)
   sailed = replay(sea, fields.plan) catch _ { fail Flaw.illegal_plan }
   var entry = Entry { help: fields.help, sailed, win: none }
-  if not fields.win.is_empty() {
+  if fields.win != no_days.bytes {
     capture = replay(sea, fields.win) catch _ { fail Flaw.false_win }
     if not crown.is_caught(capture) { fail Flaw.false_win }
     entry.win = capture
@@ -90,21 +93,28 @@ fn check_entry(fields: Fields) -> Entry {
   entry
 }
 
-fn replay(sea: Archipelago, days: [Boats]) -> Voyage {
+fn replay(sea: Archipelago, days: [u8]) -> Voyage {
   var sailed = Voyage.new(sea)
-  for boats in days { sailed.sail(boats) }
+  if days == no_days.bytes { return sailed }
+  for day in days.split(',') {
+    sailed.sail(parse_day(day) else panic("Fields has a misspelled day"))
+  }
+
   sailed
 }
 
 fn parse_heading(line: [u8]) -> Number? { parse_number(try line.strip_prefix(heading)) }
 
 fn parse_fields(line: [u8]) -> Fields? {
-  [number, help, plan, win] = line.split(' ').list() else return none
+  var words = line.split(' ')
+  (number, help, plan, win) =
+    (try words.next(), try words.next(), try words.next(), try words.next())
+  if words.next() is not none or not spells_days(plan) or not spells_days(win) { return none }
   Fields {
     number: try parse_number(number),
     help: try Help.all.first_where(level => level.word.bytes == help),
-    plan: try parse_days(plan),
-    win: try parse_days(win),
+    plan,
+    win,
   }
 }
 
@@ -112,15 +122,13 @@ fn parse_number(digits: [u8]) -> Number? {
   if digits.starts_with("0") { none } else { Number.of(try digits.parse_digits(10)) }
 }
 
-fn parse_days(field: [u8]) -> List<Boats>? {
-  var days = List<Boats>()
-  if field == "-".bytes { return days }
-  for day in field.split(',') {
-    [first, second] = day else return none
-    days.push(Boats { first: try parse_island(first), second: try parse_island(second) })
-  }
+fn spells_days(field: [u8]) -> Bool {
+  field == no_days.bytes or field.split(',').all(day => parse_day(day) is not none)
+}
 
-  days
+fn parse_day(day: [u8]) -> Boats? {
+  [first, second] = day else return none
+  Boats { first: try parse_island(first), second: try parse_island(second) }
 }
 
 fn parse_island(letter: u8) -> Island? {

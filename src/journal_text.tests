@@ -71,6 +71,8 @@ test flaw_in {
   "2 hint BC, -"            => :bad_entry
   "2 hint BCGD -"           => :bad_entry
   "2 hint B,C -"            => :bad_entry
+  "2 hint BZ,B -"           => :bad_entry
+  "2 hint BZ BC,B"          => :bad_entry
   "1 hint - -"              => :out_of_order
   "2 none - -"              => :blank_entry
   "2 none BC,EE -"          => :illegal_plan

@@ -257,6 +257,11 @@ test "a refused file is named with its first bad line, and left as it is" with s
       "line 2: the win isn't a legal sure capture",
     ),
     ("crown journal at 1\n1 none ED ED,CD,AD\n2 hint BC,EE -\n", "line 3: the plan isn't legal"),
+    ("\n".repeat(2000), "line 1: expected `crown journal at` and a number"),
+    (
+      "crown journal at 1\n" + "\n".repeat(2000),
+      "line 2: expected a number, help, plan and win, as in `2 hint BC,GD -`",
+    ),
   )
   with_tool(() => {
     write_file(file_name, contents)

@@ -57,3 +57,12 @@ stops nowhere/journal "can't save the journal: \"nowhere/journal\""
   echo 'FF -'
 } > long
 stops long '"long": line 2'
+
+# 200 MB of empty lines are refused at the first, with or without a heading, and left as they are.
+empty_lines() { yes '' | head -c 200000000; }
+empty_lines > empty
+stops empty '"empty": line 1:'
+empty_lines | cmp - empty
+{ echo 'crown journal at 1'; empty_lines; } > empty
+stops empty '"empty": line 2:'
+rm empty
