@@ -61,8 +61,6 @@
   all refused.
 - The whole file is read before it's checked, so it has to fit in memory. The first bad line and all
   that follow it take no more than twice their size.
-- Games take turns to save. Another program doesn't, so what it writes in the instant between a save's
-  last check and its rename is lost.
 - A save makes hidden files beside the journal, so its folder has to exist and be writable. A kill may
   leave one behind, which does no harm.
 - A new journal can be read only by its owner. An existing one keeps its permissions.

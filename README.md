@@ -64,8 +64,8 @@ The file is plain text. It has the archipelago last opened, and then each one's 
     2 hint BC,GD -
 
 A missing or empty file is a new journal. Each change is saved before its reply is printed. The game
-says why and exits with 2 if the file can't be read or saved, has a bad line, or has been changed by
-something else, such as a second game. Every line is checked at the start, which takes about three
+says why and exits with 2 if the file can't be read or saved, or has a bad line, or if a save finds
+that something else has changed it. Every line is checked at the start, which takes about three
 seconds for 1,000 archipelagos. Without `--journal`, no file is touched.
 
 A save that fails has left the file exactly as it was, unless the message has this second line:
@@ -74,6 +74,10 @@ A save that fails has left the file exactly as it was, unless the message has th
 
 Then the disk gave an error, and the file may be the old one or the new one. Start the game again to
 see which.
+
+**Don't edit or restore the journal while a game has it open.** Games take turns to save, so one never
+overwrites another. Other programs don't take turns. What one writes after a save's last check, and
+before the new file takes the old one's place, is lost without a warning.
 
 ## What's proved
 The crown:
@@ -147,6 +151,7 @@ Except where it says so above, they don't rule out a crash or a hang.
   of several sessions are compared with a model, reply by reply, and so is the file after each.
 - That the journal opens again with all that was shown, after a kill, a power cut or a failing disk,
   and that games which share a file never overwrite each other.
+- That a save stops at anything that another program wrote before its last check.
 - That a failed save with no warning has left the file as it was. Each of a save's calls to the disk
   is made to fail in turn.
 - That refusing a large wrong file takes little more memory than the file's own size.

@@ -1,4 +1,5 @@
-// Keeps a journal in a file, without ever saving over what something else has written there.
+// Keeps a journal in a file, and checks before each save that nothing else has changed it. Games
+// take turns, but what another program writes between that check and the rename is lost.
 import file_changes { Snapshot }
 import io
 import ./journal { Journal }

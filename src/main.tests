@@ -434,7 +434,7 @@ test "whichever call to the disk fails, a failed first save tells the truth" wit
   })
 }
 
-test "what something else has done to the file is never overwritten" with scenarios {
+test "what something else has done to the file between saves is never overwritten" with scenarios {
   with_tool(() => {
     process = started(keeping)
     match each(0..4) {
@@ -448,6 +448,39 @@ test "what something else has done to the file is never overwritten" with scenar
     process.type_text("undo\n")
     expect becomes_true(1s, () => process.stdout().ends_with("There's nothing to undo.\n"))
     check_stops(process, "ed")
+  })
+}
+
+test "another program's write is lost only in the last steps of a save" with scenarios {
+  (before, after) = ("crown journal at 1\n", "crown journal at 1\n1 none ED -\n")
+  added = "3 answer - EE,BE,AE,AA\n"
+  with_tool(() => {
+    var outcomes = List<(Int?, Text?)>()
+    for operation in 1..=many_calls {
+      write_file(file_name, before)
+      process = started(keeping)
+      (code, write) = sim.pause_at_file_operation(
+        operation,
+        1m,
+        () => {
+          process.type_text("ed\nquit\n")
+          process.wait_for_exit(1s)
+        },
+        _ => write_file(
+          file_name,
+          ((read_file(file_name) else panic("the file is gone")).bytes) + added,
+        ),
+      )
+      if write is none { break }
+      expect not process.stderr().contains(warning)
+      outcomes.push((code, read_file(file_name)))
+    }
+
+    // The write is noticed up to the save's last check, lost until its rename, and kept after that.
+    // Only five file operations fall in that gap.
+    expect outcomes.count(outcome => outcome.1 == after) <= 5
+    outcomes.dedup()
+    expect outcomes == [(2, before + added), (0, after), (0, after + added)]
   })
 }
 
