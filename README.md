@@ -79,6 +79,10 @@ see which.
 overwrites another. Other programs don't take turns. What one writes after a save's last check, and
 before the new file takes the old one's place, is lost without a warning.
 
+**Any file in the right form is taken as whole.** A journal that has been cut short at the end of a
+line looks just like a shorter one, so it opens without a warning. The lost lines come back only from
+your own copy, since the game keeps none.
+
 ## What's proved
 The crown:
 - The islands that are picked for shading are exactly those that the crown could have reached

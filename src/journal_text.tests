@@ -97,6 +97,16 @@ test "a blank line at the end is refused" {
   expect decode("{sample}\n") fails BadLine { line_number: 5, flaw: :bad_entry }
 }
 
+test "a journal that's cut short is taken as whole, unless it's cut inside a line" {
+  size = each(1..sample.size)
+  kept = sample[..size]
+  if kept.ends_with("\n") or sample[size] == '\n' {
+    expect encode(decode(kept)) == "{kept.trim_end()}\n"
+  } else {
+    expect refusal(kept).line_number == kept.count("\n") + 1
+  }
+}
+
 test "a byte that isn't text is reported at its own line" {
   var damaged = copy sample.bytes
   at = each(0..sample.size)

@@ -249,6 +249,19 @@ test "a missing or empty file is a new journal, which is saved at the start" wit
   })
 }
 
+test "the first two lines of a longer journal open without a warning" with scenarios {
+  won = "Archipelago 1: won unaided, ED CD AD"
+  with_tool(() => {
+    write_file(file_name, "crown journal at 2\n1 none ED ED,CD,AD\n")
+    check_replies(keeping, "journal\nbc\njournal\n", [
+      view(2),
+      "{won}\nWon: 1. Unaided: 1.",
+      view(2, "bc"),
+      "{won}\nArchipelago 2: 1 of 4 days planned unaided\nWon: 1. Unaided: 1.",
+    ])
+  })
+}
+
 test "a refused file is named with its first bad line, and left as it is" with scenarios {
   (contents, reason) = each(
     ("rope\nbiscuits\n", "line 1: expected `crown journal at` and a number"),
@@ -257,6 +270,10 @@ test "a refused file is named with its first bad line, and left as it is" with s
       "line 2: the win isn't a legal sure capture",
     ),
     ("crown journal at 1\n1 none ED ED,CD,AD\n2 hint BC,EE -\n", "line 3: the plan isn't legal"),
+    (
+      "crown journal at 2\n1 none ED ED,CD,AD\n2 hint BC,GD -\n3 answer - EE,BE,AE",
+      "line 4: the win isn't a legal sure capture",
+    ),
     ("\n".repeat(2000), "line 1: expected `crown journal at` and a number"),
     (
       "crown journal at 1\n" + "\n".repeat(2000),
