@@ -1,11 +1,7 @@
 # Notes
 
 ## Open questions about the spec
-- **What if `change N` leaves the next day out of a boat's reach?** The ticket only refuses islands
-  that can't be reached on day N. But the later days have to stay, and no boat may sail two passages
-  (rules 6 and 11), so this change is refused too. In archipelago 1, after `ED CD AD`, `change 2 E D`
-  gets `On day 3, boat 1 has no passage from E to A. The plan is unchanged.` The alternative is to
-  drop the later days, which would break rule 11.
+None.
 
 ## Rules that must always hold
 1. The shaded islands are exactly those that the crown could have reached without being found.
@@ -45,6 +41,9 @@
   already has. It changes nothing if, checked in this order, the line lacks a day of 1 or more and
   exactly one pair of islands, the plan is empty, N is past its last day, the islands would have been
   refused on the morning of day N, or a boat couldn't sail on from them to day N + 1's.
+- A `change` that leaves the next day out of a boat's reach is refused, and the later days are never
+  dropped to make room for it. In archipelago 1, after `ED CD AD`, `change 2 E D` gets `On day 3,
+  boat 1 has no passage from E to A. The plan is unchanged.`
 - A number of 2^63 or more gets the reminder, after `change` as after `undo` or `visit`.
 - `undo` takes back the plan's last day, and not the last `change`.
 - A hint suggests a day while the plan can still win. Otherwise it names the first day after which no

@@ -173,6 +173,27 @@ test "the journal keeps a changed plan, and the first win that a change made" wi
   })
 }
 
+test "a change has to leave the next day within reach" with scenarios {
+  with_tool(() => {
+    write_file(file_name, "crown journal at 1\n1 none ED,CD,CF -\n")
+    check_replies(keeping, "change 2 e d\nchange 1 f d\nchart\njournal\n", [
+      view(1, "ed cd cf"),
+      view(1, "ed ed cf"),
+      view(1, "fd ed cf"),
+      view(1, "fd ed cf"),
+      "Archipelago 1: 3 of 3 days planned unaided\nWon: 0. Unaided: 0.",
+    ])
+
+    write_file(file_name, "crown journal at 1\n1 none ED,CD,AD ED,CD,AD\n")
+    check_replies(keeping, "change 2 e d\nchart\njournal\n", [
+      view(1, "ed cd ad"),
+      "On day 3, boat 1 has no passage from E to A. The plan is unchanged.",
+      view(1, "ed cd ad"),
+      "Archipelago 1: won unaided, ED CD AD\nWon: 1. Unaided: 1.",
+    ])
+  })
+}
+
 test "three sessions share one journal" with scenarios {
   first = "Archipelago 1: won unaided, ED CD AD"
   both = "{first}\nArchipelago 2: won with hints, BC GD CD BC"
