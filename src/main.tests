@@ -84,6 +84,8 @@ test "every line gets the game's own reply" (script: Script) with scenarios {
 
 const file_name = "voyages.txt"
 const keeping = "--journal {file_name}"
+const save_failed = "crown: can't save the journal: "
+const warning = "The journal may already have your last change.\n"
 
 // What a game with no journal shows once this plan has been typed.
 fn view(number: Number, plan: Str = "") -> Text {
@@ -346,7 +348,7 @@ fn check_stops(process: HostProcess, line: Str) {
   process.type_text("{line}\nchart\n")
   expect process.wait_for_exit(1s) == 2
   expect process.stdout() == shown
-  expect process.stderr().starts_with("crown: can't save the journal: \"{file_name}\"")
+  expect process.stderr().starts_with("{save_failed}\"{file_name}\"")
   expect process.stderr().lines().size == 1
   expect read_file(file_name) == contents
 }
@@ -369,14 +371,11 @@ test "the first save comes before any output, even if nothing has changed" with 
     set_disk_fault(:full)
     played = run_command(keeping)
     expect played.exit_code == 2 and played.stdout == ""
-    expect played.stderr.starts_with("crown: can't save the journal: ")
+    expect played.stderr.starts_with(save_failed)
     expect played.stderr.lines().size == 1
     expect read_file(file_name) == "crown journal at 1\n"
   })
 }
-
-const save_failed = "crown: can't save the journal: "
-const warning = "The journal may already have your last change.\n"
 
 test "a missing folder stops the first save, with no second line" with scenarios {
   with_tool(() => {
@@ -415,6 +414,12 @@ fn check_told_the_truth(stderr: Str, before: Text?, after: Text) {
 // More calls to the disk than a game's start, or a save, ever makes.
 const many_calls = 60
 
+// The last call that's tried must never have been reached, or some were left out.
+fn mend_disk(failing_call: Int) {
+  unreached = main_host().edit_disk(disk => replace(edit disk.failing_calls, []))
+  if failing_call == many_calls { expect not unreached.is_empty() }
+}
+
 test "whichever call to the disk fails, a change's failed save tells the truth" with scenarios {
   before = "crown journal at 1\n1 none ED -\n"
   (line, after) = each(
@@ -430,12 +435,7 @@ test "whichever call to the disk fails, a change's failed save tells the truth" 
     process.type_text("{line}\n")
     process.close_input()
     code = process.wait_for_exit(1s)
-    if call == many_calls {
-      expect main_host().edit_disk(disk => disk.failing_calls.size) == 1
-    }
-
-    main_host().edit_disk(disk => disk.failing_calls = [])
-
+    mend_disk(call)
     if code == 0 {
       expect read_file(file_name) == after and not process.stderr().contains(warning)
     } else {
@@ -453,12 +453,7 @@ test "whichever call to the disk fails, a failed first save tells the truth" wit
     if before is some(contents) { write_file(file_name, contents) }
     main_host().edit_disk(disk => disk.failing_calls = [call])
     played = run_command("{keeping} 2")
-    if call == many_calls {
-      expect main_host().edit_disk(disk => disk.failing_calls.size) == 1
-    }
-
-    main_host().edit_disk(disk => disk.failing_calls = [])
-
+    mend_disk(call)
     if played.exit_code == 0 {
       expect read_file(file_name) == after and not played.stderr.contains(warning)
     } else {
@@ -489,6 +484,11 @@ test "what something else has done to the file between saves is never overwritte
   })
 }
 
+fn append_to_journal(line: Str) {
+  contents = read_file(file_name) else panic("the journal is gone")
+  write_file(file_name, "{contents}{line}")
+}
+
 test "another program's write is lost only in the last steps of a save" with scenarios {
   (before, after) = ("crown journal at 1\n", "crown journal at 1\n1 none ED -\n")
   added = "3 answer - EE,BE,AE,AA\n"
@@ -504,10 +504,7 @@ test "another program's write is lost only in the last steps of a save" with sce
           process.type_text("ed\nquit\n")
           process.wait_for_exit(1s)
         },
-        _ => write_file(
-          file_name,
-          ((read_file(file_name) else panic("the file is gone")).bytes) + added,
-        ),
+        _ => append_to_journal(added),
       )
       if write is none { break }
       expect not process.stderr().contains(warning)
