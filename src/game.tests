@@ -1,3 +1,5 @@
+import ./player { enter }
+
 // Plays archipelago 1, and returns the last reply. Its harbor is F, and its winds blow north, east
 // and north.
 //
@@ -8,10 +10,7 @@
 //     E---F
 fn reply(script: Str, take kept: Journal? = none) -> Text {
   var session = Game.new(1, kept), last = ""
-  for line in script.split(';') {
-    last = session.obey(command.parse(line) else panic("a typo in the test"))
-  }
-
+  for line in script.split(';') { last = enter(edit session, line) }
   last
 }
 

@@ -2,7 +2,7 @@ import sim
 
 const sample = "crown journal at 2\n1 none ED ED,CD,AD\n2 hint BC,GD -\n3 answer - EE,BE,AE,AA\n"
 
-test "the ticket's sample is read, and written back the same" {
+test "a journal with each kind of help is read, and written back the same" {
   book = decode(each(sample, sample.trim_end()))
   expect book.last_opened == 2
   expect book.listing() == """
@@ -121,7 +121,8 @@ test "a damaged journal is refused, or else means just what it says" (at: u8, by
   expect encode(book).bytes == damaged
 }
 
-fn memory_to_refuse(contents: [u8]) -> Int {
+// The contents have to be refused, and their own size isn't counted.
+fn memory_to_decode(contents: [u8]) -> Int {
   sim.bytes_allocated(() => { _ = refusal(contents) })
 }
 
@@ -129,7 +130,7 @@ test "the empty lines after a bad one take no memory to speak of" {
   (start, line_number) = each(("", 1), ("crown journal at 1\n", 2))
   contents = start + "\n".repeat(100_000)
   expect refusal(contents).line_number == line_number
-  expect memory_to_refuse(contents) < 1000
+  expect memory_to_decode(contents) < 1000
 }
 
 // A wrong file may have any amount of anything, in any line or field.
@@ -139,5 +140,5 @@ test "a longer run of junk takes no more memory to refuse, wherever it is" {
   short = sample[..at] + junk.repeat(100) + sample[at..]
   long = sample[..at] + junk.repeat(2000) + sample[at..]
   expect refusal(long) == refusal(short)
-  expect memory_to_refuse(long) <= memory_to_refuse(short)
+  expect memory_to_decode(long) <= memory_to_decode(short)
 }

@@ -5,6 +5,7 @@ import server/scenarios {
   CommandResult, HostProcess, becomes_true, main_host, power_loss, read_file, remove_file,
   run_command, set_disk_fault, start_command, write_file,
 }
+import ./player { enter }
 
 fn with_tool(scene: fn()) { scenarios.run(main, autostart: false, scene) }
 
@@ -60,15 +61,14 @@ table Typed    | line: Str {
 // every reply, and does nothing else to the game.
 fn check_session(script: [Typed]) {
   var session = Game.new(1)
-  var replies: List<Text> = ["{game.rules}\n{reminder}", session.view()]
+  var replies: List<Text> = [session.view()]
   for typed in script {
     replies.push(
       if command.parse(typed.line) is some(order) { session.obey(order) } else { reminder }
     )
   }
 
-  played = run_command("", input: script.map(typed => "{typed.line}\n").join(""))
-  expect played == CommandResult { exit_code: 0, stdout: replies.join("\n\n") + "\n" }
+  check_replies("", script.map(typed => "{typed.line}\n").join(""), replies)
 }
 
 test "a typo loses nothing, and play goes on after a failed plan or a win" with scenarios {
@@ -90,7 +90,7 @@ const warning = "The journal may already have your last change.\n"
 // What a game with no journal shows once this plan has been typed.
 fn view(number: Number, plan: Str = "") -> Text {
   var session = Game.new(number)
-  session.obey(command.parse(plan) else panic("a typo in the test"))
+  enter(edit session, plan)
 }
 
 fn transcript(replies: [Text]) -> Text { "{game.rules}\n{reminder}\n\n{replies.join("\n\n")}\n" }
@@ -577,8 +577,8 @@ test "after a kill, a power cut or a bad disk, the journal has all that was show
   })
 }
 
-// A model of the journal, in the ticket's words. It learns what a plan does from the screen of a
-// game that has no journal.
+// A model of the journal, which shares no code with the real one. It learns what a plan does from
+// the screen of a game that has no journal.
 type Page {
   plan: List<Text> = [],
   hinted: Bool = false,
@@ -599,8 +599,8 @@ fn Diary.follow(edit self, line: Str) -> Text {
 
   edit page = @pages.get_or_insert(@at, Page {})
   var plain = Game.new(@at)
-  _ = plain.obey(command.parse(page.plan.join(" ")) else panic("the model's plan is garbled"))
-  reply = plain.obey(order)
+  _ = enter(edit plain, page.plan.join(" "))
+  reply = enter(edit plain, line)
   page.plan = plan_on(plain.view())
   if page.win.is_empty() {
     if order is :hint { page.hinted = true }

@@ -1,8 +1,8 @@
 // A referee that knows only what the player sees. It reads the chart and the winds off the screen,
 // follows every trail that the crown could take, and checks what the game prints against those.
 import random
-import ./command
 import ./game { Game }
+import ./player { enter }
 import ./puzzle { Number }
 
 // The islands of boats 1 and 2.
@@ -101,10 +101,6 @@ fn Screen.distance_along(self, wind: Char, island: Char) -> Int {
 fn Screen.hops(self, wind: Char, from: Char) -> List<Char> {
   downwind = @neighbors(from).filter(to => @distance_along(wind, to) > @distance_along(wind, from))
   if downwind.is_empty() { @neighbors(from) } else { downwind }
-}
-
-fn enter(edit session: Game, line: Str) -> Text {
-  session.obey(command.parse(line) else panic("the referee's line wasn't understood"))
 }
 
 // A morning of a game: its day, where the boats are, and the islands where the crown could be.
