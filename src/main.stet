@@ -59,7 +59,7 @@ fn play(options: Options) {
   }
 }
 
-fn main() -> u8 {
+pub fn main() -> u8 {
   // The player is warned exactly when a save that failed may have changed the file.
   claim is_save_in_doubt() == (any io.print_error(text) returned _ { text.ends_with(save_warning) })
 

@@ -1,0 +1,54 @@
+// What the tests that run the real main on a simulated machine share. Those of plain play are in
+// ../main.tests, and each other subject has a file in this folder.
+import server/scenarios { CommandResult, HostProcess, becomes_true, run_command, start_command }
+import ../game { Game }
+import ../main
+import ../player { enter }
+import ../puzzle { Number }
+
+pub const reminder = "Type an island's letter for each boat, as in A C, or type help."
+pub const file_name = "voyages.txt"
+pub const keeping = "--journal {file_name}"
+
+// What a player might type, starting from archipelago 1.
+pub table Typed | line: Str {
+  one_day       | "e d"
+  winning_plan  | "ed cd ad"
+  failing_plan  | "ed cd cf"
+  refused_day   | "z z"
+  typo          | "udno"
+  blank         | ""
+  change_early  | "change 1 ef"
+  change_later  | "change 2 cd"
+  change_last   | "change 3 ad"
+  undo          | "undo"
+  restart       | "restart"
+  winds         | "winds"
+  hint          | "hint"
+  answer        | "answer"
+  help          | "help"
+  next          | "next"
+  visit         | "visit 1"
+}
+
+pub fn with_tool(scene: fn()) { scenarios.run(main.main, autostart: false, scene) }
+
+// What a game with no journal shows once this plan has been typed.
+pub fn view(number: Number, plan: Str = "") -> Text {
+  var session = Game.new(number)
+  enter(edit session, plan)
+}
+
+// All that a game prints, if these are its first screen and its replies.
+fn transcript(replies: [Text]) -> Text { "{game.rules}\n{reminder}\n\n{replies.join("\n\n")}\n" }
+
+pub fn check_replies(arguments: Str, input: Str, replies: [Text]) {
+  expect run_command(arguments, input: input) == CommandResult { stdout: transcript(replies) }
+}
+
+// Returns a game that's waiting for its first line.
+pub fn started(arguments: Str) -> HostProcess {
+  process = start_command(arguments)
+  expect becomes_true(1s, () => process.stdout().ends_with("Where to?\n"))
+  process
+}
