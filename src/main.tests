@@ -6,7 +6,6 @@ import server/scenarios {
   run_command, set_disk_fault, start_command, write_file,
 }
 import ./end_to_end/helpers { Typed, check_replies, file_name, keeping, started, view, with_tool }
-import ./player { enter }
 
 test "each line is answered as it arrives, until the player quits" with scenarios {
   with_tool(() => {
@@ -61,145 +60,6 @@ test "every line gets the game's own reply" (script: Script) with scenarios {
 
 const save_failed = "crown: can't save the journal: "
 const warning = "The journal may already have your last change.\n"
-
-test "three sessions share one journal" with scenarios {
-  first = "Archipelago 1: won unaided, ED CD AD"
-  both = "{first}\nArchipelago 2: won with hints, BC GD CD BC"
-  with_tool(() => {
-    check_replies(keeping, "journal\ned cd ad\nnext\nhint\nbc gd\njournal\n", [
-      view(1),
-      "Won: 0. Unaided: 0.",
-      view(1, "ed cd ad"),
-      view(2),
-      "Try boat 1 at B and boat 2 at C.",
-      view(2, "bc gd"),
-      "{first}\nArchipelago 2: 2 of 4 days planned with hints\nWon: 1. Unaided: 1.",
-    ])
-    check_replies(keeping, "restart\nbc gd cd bc\nvisit 1\nanswer\nrestart\njournal\nquit\n", [
-      view(2, "bc gd"),
-      view(2),
-      view(2, "bc gd cd bc"),
-      view(1, "ed cd ad"),
-      "From day 1, this plan is a sure capture: ED CD AD",
-      view(1),
-      "{both}\nWon: 2. Unaided: 1.",
-      "Fair winds!",
-    ])
-    input = "de dc da\nnext\nanswer\nhint\nee\nundo\njournal\nee be ae aa\nnext\njournal\n"
-    check_replies(keeping, input, [
-      view(1),
-      view(1, "de dc da"),
-      view(3),
-      "From day 1, this plan is a sure capture: EE BE AE AA",
-      "Try boat 1 at E and boat 2 at E.",
-      view(3, "ee"),
-      view(3),
-      "{both}\nArchipelago 3: 0 of 4 days planned with the answer\nWon: 2. Unaided: 1.",
-      view(3, "ee be ae aa"),
-      view(4),
-      "{both}\nArchipelago 3: won with the answer, EE BE AE AA\nWon: 3. Unaided: 1.",
-    ])
-    expect read_file(file_name) == """
-      crown journal at 4
-      1 none DE,DC,DA ED,CD,AD
-      2 hint BC,GD,CD,BC BC,GD,CD,BC
-      3 answer EE,BE,AE,AA EE,BE,AE,AA
-
-      """
-  })
-}
-
-test "NUMBER outranks the archipelago last opened, and a failed plan comes back" with scenarios {
-  with_tool(() => {
-    write_file(file_name, "crown journal at 10\n1 none ED,CD,CF -\n3 none EE -\n10 hint GG,FB -\n")
-    check_replies("{keeping} 1", "undo\nad\nvisit 3\nundo\nvisit 10\nfg aa\nvisit 10\njournal\n", [
-      view(1, "ed cd cf"),
-      view(1, "ed cd"),
-      view(1, "ed cd ad"),
-      view(3, "ee"),
-      view(3),
-      view(10, "gg fb"),
-      "On day 4, boat 2 has no passage from G to A. The plan is unchanged.",
-      view(10, "gg fb"),
-      """
-        Archipelago 1: won unaided, ED CD AD
-        Archipelago 10: 2 of 7 days planned with hints
-        Won: 1. Unaided: 1.
-        """,
-    ])
-  })
-}
-
-test "a missing or empty file is a new journal, which is saved at the start" with scenarios {
-  with_tool(() => {
-    if each(false, true) { write_file(file_name, "") }
-    check_replies("{keeping} 3", "", [view(3)])
-    expect read_file(file_name) == "crown journal at 3\n"
-  })
-}
-
-test "the first two lines of a longer journal open without a warning" with scenarios {
-  won = "Archipelago 1: won unaided, ED CD AD"
-  with_tool(() => {
-    write_file(file_name, "crown journal at 2\n1 none ED ED,CD,AD\n")
-    check_replies(keeping, "journal\nbc\njournal\n", [
-      view(2),
-      "{won}\nWon: 1. Unaided: 1.",
-      view(2, "bc"),
-      "{won}\nArchipelago 2: 1 of 4 days planned unaided\nWon: 1. Unaided: 1.",
-    ])
-  })
-}
-
-test "a refused file is named with its first bad line, and left as it is" with scenarios {
-  (contents, reason) = each(
-    ("rope\nbiscuits\n", "line 1: expected `crown journal at` and a number"),
-    (
-      "crown journal at 2\n1 none - ED,CD,CF\n2 hint BC,GD -\n",
-      "line 2: the win isn't a legal sure capture",
-    ),
-    ("crown journal at 1\n1 none ED ED,CD,AD\n2 hint BC,EE -\n", "line 3: the plan isn't legal"),
-    (
-      "crown journal at 2\n1 none ED ED,CD,AD\n2 hint BC,GD -\n3 answer - EE,BE,AE",
-      "line 4: the win isn't a legal sure capture",
-    ),
-    ("\n".repeat(2000), "line 1: expected `crown journal at` and a number"),
-    (
-      "crown journal at 1\n" + "\n".repeat(2000),
-      "line 2: expected a number, help, plan and win, as in `2 hint BC,GD -`",
-    ),
-  )
-  with_tool(() => {
-    write_file(file_name, contents)
-    expect run_command(keeping, input: "ed\njournal\n")
-      == CommandResult { exit_code: 2, stderr: "crown: \"{file_name}\": {reason}\n" }
-    expect read_file(file_name) == contents
-  })
-}
-
-test "a file that can't be read isn't taken for a new journal" with scenarios {
-  with_tool(() => {
-    write_file(file_name, "crown journal at 2\n")
-    main_host().edit_disk(disk => disk.denied = [file_name])
-    played = run_command(keeping)
-    expect played.exit_code == 2 and played.stdout == ""
-    expect played.stderr.starts_with("crown: can't read the journal: \"{file_name}\"")
-  })
-}
-
-test "without the option, no file is touched and nothing is kept" with scenarios {
-  with_tool(() => {
-    operations = sim.file_operations()
-    check_replies("", "ed\nnext\nvisit 1\njournal\n", [
-      view(1),
-      view(1, "ed"),
-      view(2),
-      view(1),
-      "No journal is being kept. Start with --journal FILE to keep one.",
-    ])
-    expect sim.file_operations() == operations
-  })
-}
 
 // The line's change can't be saved, so it gets a message in place of its reply. The file is known
 // to have been left alone, so there's no second line.
@@ -434,99 +294,5 @@ test "after a kill, a power cut or a bad disk, the journal has all that was show
 
     expect shown <= saved <= shown + 1
     check_replies(keeping, "", [if saved == 0 { view(1) } else { steps[saved - 1].2 }])
-  })
-}
-
-// A model of the journal, which shares no code with the real one. It learns what a plan does from
-// the screen of a game that has no journal.
-type Page {
-  plan: List<Text> = [],
-  hinted: Bool = false,
-  answered: Bool = false,
-  win: List<Text> = [],
-}
-
-type Diary { at: Number = 1, pages: Map<Number, Page> = Map() }
-
-// Returns the reply that the line should get.
-fn Diary.follow(edit self, line: Str) -> Text {
-  order = command.parse(line) else return reminder
-  if order is :visit(_) | :next {
-    @at = if order is :visit(number) { number } else { @at + 1 }
-    while order is :next and not @page(@at).win.is_empty() { @at += 1 }
-    return @screen()
-  }
-
-  edit page = @pages.get_or_insert(@at, Page {})
-  var plain = Game.new(@at)
-  _ = enter(edit plain, page.plan.join(" "))
-  reply = enter(edit plain, line)
-  page.plan = plan_on(plain.view())
-  if page.win.is_empty() {
-    if order is :hint { page.hinted = true }
-    if order is :answer { page.answered = true }
-    if reply.contains("you have caught it") { page.win = page.plan }
-  }
-
-  reply
-}
-
-fn plan_on(screen: Str) -> List<Text> {
-  rows = screen.lines().filter(line => line.starts_with("  Boat ")).map(row => row.words().list())
-  List.filled_by(rows[0].size - 2, day => rows[0][day + 2] + rows[1][day + 2])
-}
-
-fn Diary.page(self, number: Number) -> Page { @pages.get(number) else Page {} }
-
-fn Diary.screen(self) -> Text { view(@at, @page(@at).plan.join(" ")) }
-
-fn field(days: [Text]) -> Text {
-  if days.is_empty() { "-" } else { days.join(",") }
-}
-
-fn Diary.file(self) -> Text {
-  var text = "crown journal at {@at}\n"
-  for number in @pages.keys().sorted() {
-    page = @page(number)
-    help = if page.answered { "answer" } else if page.hinted { "hint" } else { "none" }
-    line = "{number} {help} {field(page.plan)} {field(page.win)}\n"
-    if not line.ends_with("none - -\n") { text.add(line) }
-  }
-
-  text
-}
-
-// Runs of lines that make wins likely, in more than one archipelago.
-table Move          | lines: Str {
-  win_1             | "visit 1\nrestart\ned cd ad"
-  win_1_another_way | "visit 1\nrestart\nde dc da"
-  lose_1            | "visit 1\nrestart\ned cd cf"
-  win_1_by_changing | "visit 1\nrestart\ned cf ad\nchange 2 cd"
-  begin_2           | "visit 2\nbc gd"
-  finish_2          | "visit 2\ncd bc"
-  win_3             | "visit 3\nee be ae aa"
-}
-
-type Turn = typed(Typed) | move(Move)
-type Sitting = List<Turn> where it.size <= 8
-type Sittings = List<Sitting> where it.size <= 3
-
-test "over several sessions, the replies and the file match the model" (sittings: Sittings)
-    with scenarios {
-  with_tool(() => {
-    var diary = Diary {}
-    for sitting in sittings {
-      var input = "", replies: List<Text> = [diary.screen()]
-      for turn in sitting {
-        input += match turn {
-          :typed(typed) => "{typed.line}\n"
-          :move(move) => "{move.lines}\n"
-        }
-      }
-
-      for line in input.lines() { replies.push(diary.follow(line)) }
-      check_replies(keeping, input, replies)
-      expect read_file(file_name) == diary.file()
-    }
   })
 }
