@@ -1,6 +1,8 @@
 // What the tests that run the real main on a simulated machine share. Those of plain play are in
 // ../main.tests, and each other subject has a file in this folder.
-import server/scenarios { CommandResult, HostProcess, becomes_true, run_command, start_command }
+import server/scenarios {
+  CommandResult, HostProcess, becomes_true, read_file, run_command, start_command,
+}
 import ../game { Game }
 import ../main
 import ../player { enter }
@@ -9,6 +11,11 @@ import ../puzzle { Number }
 pub const reminder = "Type an island's letter for each boat, as in A C, or type help."
 pub const file_name = "voyages.txt"
 pub const keeping = "--journal {file_name}"
+pub const save_failed = "crown: can't save the journal: "
+pub const warning = "The journal may already have your last change.\n"
+
+// More calls to the disk than a game's start, or a save, ever makes.
+pub const many_calls = 60
 
 // What a player might type, starting from archipelago 1.
 pub table Typed | line: Str {
@@ -51,4 +58,16 @@ pub fn started(arguments: Str) -> HostProcess {
   process = start_command(arguments)
   expect becomes_true(1s, () => process.stdout().ends_with("Where to?\n"))
   process
+}
+
+// The line's change can't be saved, so it gets a message in place of its reply. The file is known
+// to have been left alone, so there's no second line.
+pub fn check_stops(process: HostProcess, line: Str) {
+  (shown, contents) = (process.stdout(), read_file(file_name))
+  process.type_text("{line}\nchart\n")
+  expect process.wait_for_exit(1s) == 2
+  expect process.stdout() == shown
+  expect process.stderr().starts_with("{save_failed}\"{file_name}\"")
+  expect process.stderr().lines().size == 1
+  expect read_file(file_name) == contents
 }
