@@ -2,6 +2,8 @@
 import server/scenarios { CommandResult, main_host, read_file, run_command, write_file }
 import ./helpers { file_name, keeping, with_tool }
 
+const expected_entry = "expected a number, help, plan and win, as in `2 hint BC,GD -`"
+
 test "a refused file is named with its first bad line, and left as it is" with scenarios {
   (contents, reason) = each(
     ("rope\nbiscuits\n", "line 1: expected `crown journal at` and a number"),
@@ -15,10 +17,9 @@ test "a refused file is named with its first bad line, and left as it is" with s
       "line 4: the win isn't a legal sure capture",
     ),
     ("\n".repeat(2000), "line 1: expected `crown journal at` and a number"),
-    (
-      "crown journal at 1\n" + "\n".repeat(2000),
-      "line 2: expected a number, help, plan and win, as in `2 hint BC,GD -`",
-    ),
+    ("crown journal at 1\n" + "\n".repeat(2000), "line 2: {expected_entry}"),
+    ("crown journal at 1\n1 none ed -\n", "line 2: {expected_entry}"),
+    ("crown journal at 1\n1 none ED -\n2 hint BC,EE BC,G\n", "line 3: {expected_entry}"),
   )
   with_tool(() => {
     write_file(file_name, contents)
