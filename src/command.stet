@@ -1,6 +1,6 @@
 // Reads a line that the player typed.
-import ./chart { Island }
 import ./puzzle { Number }
+import ./spelling
 import ./voyage { Boats }
 
 pub type DayCount = Int where it >= 1
@@ -48,20 +48,16 @@ pub fn parse(line: Str) -> Command? {
   }
 }
 
-// Each day is two letters, written together or apart.
+// Each day is two letters in either case, written together or apart.
 fn parse_days(words: [Str]) -> List<Boats>? {
   var days = List<Boats>(), day = ""
   for word in words {
     day += word
     if day.size == 2 {
-      days.push(Boats { first: try parse_island(day[0]), second: try parse_island(day[1]) })
+      days.push(try spelling.parse_day([day[0].upper_ascii(), day[1].upper_ascii()]))
       day.clear()
     }
   }
 
   if day.is_empty() { days } else { none }
-}
-
-fn parse_island(letter: u8) -> Island? {
-  if letter is 'a'..='z' { Int(letter - 'a') } else { none }
 }

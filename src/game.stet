@@ -4,8 +4,9 @@ import ./command { Command, DayCount, DayNumber }
 import ./crown
 import ./hint
 import ./journal { Help, Journal, has_recorded, keeps_wins }
-import ./picture { letter, letters }
+import ./picture
 import ./puzzle { Number, Puzzle, sea_of }
+import ./spelling { letter, letters, spell_plan }
 import ./voyage { Boats, Refusal, Voyage }
 
 pub const rules = """
@@ -194,7 +195,7 @@ fn Game.rewind(edit self, days: Size) -> Text {
 }
 
 fn Game.answer(self) -> Text {
-  "From day 1, this plan is a sure capture: {picture.spell_plan(@current.answer.plan, " ")}"
+  "From day 1, this plan is a sure capture: {spell_plan(@current.answer.plan, " ")}"
 }
 
 fn Game.has_won(self, number: Number) -> Bool { @journal is some(book) and book.has_won(number) }

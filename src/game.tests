@@ -118,7 +118,7 @@ fn journaled(script: Str) -> Text { reply(script, Journal.new()) }
 
 // A script that wins an archipelago unaided.
 fn winning(number: Number) -> Text {
-  "visit {number}; {picture.spell_plan(Puzzle.new(number).answer.plan, " ")}"
+  "visit {number}; {spell_plan(Puzzle.new(number).answer.plan, " ")}"
 }
 
 test "visit and next bring back the kept plan, as if it had been typed" {

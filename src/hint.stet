@@ -1,7 +1,7 @@
 // Helps a player who is stuck, keeping as much of their plan as can still win.
 import ./crown { can_win_after, is_sure_capture }
-import ./picture { letter }
 import ./solver
+import ./spelling { letter }
 import ./voyage { Boats, Voyage }
 
 // `go_back` keeps the first `kept` days of the plan, so the day after them is where it went wrong.

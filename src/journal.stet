@@ -1,7 +1,7 @@
 // What the player has planned, asked for and won in each archipelago.
 import ./crown { is_sure_capture }
-import ./picture { spell_plan }
 import ./puzzle { Number, sea_of }
+import ./spelling { spell_plan }
 import ./voyage { Boats, Voyage }
 
 // The rows go from the least help to the most. The file has the word, and the listing the phrase.

@@ -1,9 +1,8 @@
 // Writes a journal as plain text, and reads one back, trusting nothing in it.
-import ./chart { Island }
 import ./crown
 import ./journal { Entry, Help, Journal }
-import ./picture
 import ./puzzle { Number, sea_of }
+import ./spelling { parse_day, spell_plan }
 import ./voyage { Archipelago, Boats, Voyage }
 
 const heading = "crown journal at "
@@ -33,7 +32,7 @@ pub fn encode(book: Journal) -> Text {
 }
 
 fn encode_days(days: [Boats]) -> Text {
-  if days.is_empty() { no_days } else { picture.spell_plan(days, ",") }
+  if days.is_empty() { no_days } else { spell_plan(days, ",") }
 }
 
 // Takes bytes, so that a line which isn't text is reported like any other. A wrong file may be
@@ -124,13 +123,4 @@ fn parse_number(digits: [u8]) -> Number? {
 
 fn spells_days(field: [u8]) -> Bool {
   field == no_days.bytes or field.split(',').all(day => parse_day(day) is not none)
-}
-
-fn parse_day(day: [u8]) -> Boats? {
-  [first, second] = day else return none
-  Boats { first: try parse_island(first), second: try parse_island(second) }
-}
-
-fn parse_island(letter: u8) -> Island? {
-  if letter is 'A'..='Z' { Int(letter - 'A') } else { none }
 }

@@ -2,28 +2,14 @@
 import unicode
 import ./chart { Chart, Island, Spot, Wind }
 import ./crown
-import ./voyage { Boats, Voyage }
+import ./spelling { letter, letters }
+import ./voyage { Voyage }
 
 // How many columns or rows of text one step on the chart's grid takes.
 const scale = 4
 
 // An island is drawn as 1(A)2 at its widest, so it needs this many columns on each side.
 const margin = 2
-
-pub fn letter(island: Island) -> Char {
-  require 0 <= island < 26
-
-  Char('A' + u8(island))
-}
-
-pub fn letters(islands: [Island], separator: Str) -> Text {
-  islands.map(island => "{letter(island)}").join(separator)
-}
-
-// Spells each day as two letters, with boat 1's first.
-pub fn spell_plan(plan: [Boats], separator: Str) -> Text {
-  plan.map(boats => letters([boats.first, boats.second], "")).join(separator)
-}
 
 table wind_label(wind: Wind) -> Str {
   :north => "↑ north"
