@@ -1,7 +1,7 @@
 // Writes a journal as plain text, and reads one back, trusting nothing in it.
 import ./crown
 import ./journal { Entry, Help, Journal }
-import ./puzzle { Number, sea_of }
+import ./puzzle { Number, days_allowed, sea_of }
 import ./spelling { parse_day, spell_plan }
 import ./voyage { Archipelago, Boats, Voyage }
 
@@ -36,7 +36,7 @@ fn encode_days(days: [Boats]) -> Text {
 }
 
 // Takes bytes, so that a line which isn't text is reported like any other. A wrong file may be
-// huge, so its lines, fields and days are read where they are, and never gathered into a list.
+// huge, so its lines and fields are read where they are, and never gathered into a list.
 pub fn decode(contents: [u8]) -> Journal {
   var book = Journal.new(), previous = 0
   if contents.is_empty() { return book }
@@ -68,9 +68,11 @@ fn add_line(edit book: Journal, line: [u8], previous: Int) -> Number {
   fields.number
 }
 
-// What a line says, before it has been checked against its archipelago. The plan and the win are
-// known to be well spelled.
-type Fields { number: Number, help: Help, plan: [u8], win: [u8] }
+// What a line says, before it has been checked against its archipelago.
+type Fields { number: Number, help: Help, plan: Days, win: Days }
+
+// A field may have any number of days, so they're only listed if the archipelago has time for them.
+type Days = listed(List<Boats>) | too_many
 
 fn check_entry(fields: Fields) -> Entry {
   claim if succeeds {
@@ -78,10 +80,10 @@ fn check_entry(fields: Fields) -> Entry {
   }
 
   sea = sea_of(fields.number)
-  sailed = replay(sea, fields.plan) catch _ { fail Flaw.illegal_plan }
+  sailed = replay(sea, fields.plan) else fail Flaw.illegal_plan
   var entry = Entry { help: fields.help, sailed, win: none }
-  if fields.win != no_days.bytes {
-    capture = replay(sea, fields.win) catch _ { fail Flaw.false_win }
+  if fields.win is not :listed([]) {
+    capture = replay(sea, fields.win) else fail Flaw.false_win
     if not crown.is_caught(capture) { fail Flaw.false_win }
     entry.win = capture
   } else if crown.is_caught(sailed) {
@@ -92,11 +94,12 @@ fn check_entry(fields: Fields) -> Entry {
   entry
 }
 
-fn replay(sea: Archipelago, days: [u8]) -> Voyage {
+// Returns none if the days aren't a legal plan.
+fn replay(sea: Archipelago, days: Days) -> Voyage? {
+  :listed(plan) = days else return none
   var sailed = Voyage.new(sea)
-  if days == no_days.bytes { return sailed }
-  for day in days.split(',') {
-    sailed.sail(parse_day(day) else panic("Fields has a misspelled day"))
+  for boats in plan {
+    sailed.sail(boats) catch _ { return none }
   }
 
   sailed
@@ -106,14 +109,15 @@ fn parse_heading(line: [u8]) -> Number? { parse_number(try line.strip_prefix(hea
 
 fn parse_fields(line: [u8]) -> Fields? {
   var words = line.split(' ')
-  (number, help, plan, win) =
+  (digits, help, plan, win) =
     (try words.next(), try words.next(), try words.next(), try words.next())
-  if words.next() is not none or not spells_days(plan) or not spells_days(win) { return none }
+  if words.next() is not none { return none }
+  number = try parse_number(digits)
   Fields {
-    number: try parse_number(number),
+    number,
     help: try Help.all.first_where(level => level.word.bytes == help),
-    plan,
-    win,
+    plan: try parse_days(plan, days_allowed(number)),
+    win: try parse_days(win, days_allowed(number)),
   }
 }
 
@@ -121,6 +125,14 @@ fn parse_number(digits: [u8]) -> Number? {
   if digits.starts_with("0") { none } else { Number.of(try digits.parse_digits(10)) }
 }
 
-fn spells_days(field: [u8]) -> Bool {
-  field == no_days.bytes or field.split(',').all(day => parse_day(day) is not none)
+// Reads to the end even if there are too many days, since a line's form is checked before its plan.
+fn parse_days(field: [u8], allowed: Size) -> Days? {
+  if field == no_days.bytes { return :listed([]) }
+  var days = List<Boats>()
+  for spelled in field.split(',') {
+    day = try parse_day(spelled)
+    if days.size <= allowed { days.push(day) }
+  }
+
+  if days.size > allowed { :too_many } else { :listed(days) }
 }

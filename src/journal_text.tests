@@ -86,6 +86,25 @@ test flaw_in {
   "2 none BC,GD,CD,BC -"    => :missing_win
 }
 
+test "a line's form is checked before its number or its plan, however many days it has" {
+  days = each("BZ", "CC,CC,CC,CC,CC,CC,CC,CC,CC")
+  rest = each("{days},C -", "{days},cc -", "{days} BC,G", "- {days},C")
+  expect flaw_in("{each(1, 2)} none {rest}") == :bad_entry
+}
+
+test "a plan or a win may take every day allowed, but no more" {
+  number = each(1, 2, 4, 7, 10)
+  start = "crown journal at 1\n{number} none"
+  answer = puzzle.Puzzle.new(number).answer
+  days = spell_plan(answer.plan, ",")
+  expect encode(decode("{start} {days} {days}\n")) == "{start} {days} {days}\n"
+
+  // The boats stay where they are for one more day.
+  longer = spell_plan(answer.plan + [answer.boats()], ",")
+  expect refusal("{start} {longer} {days}\n").flaw == :illegal_plan
+  expect refusal("{start} {days} {longer}\n").flaw == :false_win
+}
+
 test "numbers rise by their value, and not by their spelling" {
   expect decode("crown journal at 1\n9 hint - -\n10 hint - -\n2 hint - -\n") fails BadLine {
     line_number: 4,

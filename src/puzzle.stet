@@ -46,6 +46,7 @@ type Link = (Spot, Spot)
 
 pub fn Puzzle.new(number: Number) -> Puzzle {
   claim result.number == number
+  claim result.answer.sea.winds.size == days_allowed(number)
 
   recipe = recipe_for(number)
   var rng = random.new(number)
@@ -64,6 +65,9 @@ pub fn Puzzle.new(number: Number) -> Puzzle {
 }
 
 pub fn sea_of(number: Number) -> Archipelago { Puzzle.new(number).answer.sea }
+
+// This is known without making the archipelago, which is slow.
+pub fn days_allowed(number: Number) -> Size { recipe_for(number).days }
 
 // Grows a chart outward from the middle of the grid, and then closes some loops.
 fn draw_chart(edit rng: Rng, recipe: Recipe) -> Chart {
