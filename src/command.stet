@@ -23,38 +23,39 @@ pub type Command =
   | help
   | quit
 
+// A line may be in either case, so it's put in capitals, as islands are spelled.
 // No command is two letters long, since those name the islands of a day's search.
 pub fn parse(line: Str) -> Command? {
-  plain = line.lower_ascii().replace(",", " ")
+  plain = line.upper_ascii().replace(",", " ")
   words = plain.words().list()
   match words {
-    [] | ["chart"] => :chart
-    ["change", day, ..] => {
+    [] | ["CHART"] => :chart
+    ["CHANGE", day, ..] => {
       [to] = try parse_days(words[2..]) else return none
       :change(try DayNumber.of(try day.to_int()), to)
     }
-    ["undo" | "u"] => :undo(1)
-    ["undo" | "u", count] => :undo(try DayCount.of(try count.to_int()))
-    ["restart"] => :restart
-    ["winds"] => :winds
-    ["hint"] => :hint
-    ["answer"] => :answer
-    ["next"] => :next
-    ["visit", number] => :visit(try Number.of(try number.to_int()))
-    ["journal"] => :journal
-    ["help" | "?"] => :help
-    ["quit" | "q"] => :quit
+    ["UNDO" | "U"] => :undo(1)
+    ["UNDO" | "U", count] => :undo(try DayCount.of(try count.to_int()))
+    ["RESTART"] => :restart
+    ["WINDS"] => :winds
+    ["HINT"] => :hint
+    ["ANSWER"] => :answer
+    ["NEXT"] => :next
+    ["VISIT", number] => :visit(try Number.of(try number.to_int()))
+    ["JOURNAL"] => :journal
+    ["HELP" | "?"] => :help
+    ["QUIT" | "Q"] => :quit
     else => :sail(try parse_days(words))
   }
 }
 
-// Each day is two letters in either case, written together or apart.
+// Each day is two letters, written together or apart.
 fn parse_days(words: [Str]) -> List<Boats>? {
   var days = List<Boats>(), day = ""
   for word in words {
     day += word
     if day.size == 2 {
-      days.push(try spelling.parse_day([day[0].upper_ascii(), day[1].upper_ascii()]))
+      days.push(try spelling.parse_day(day))
       day.clear()
     }
   }
