@@ -1,40 +1,12 @@
 // A session of play, which answers each command with some lines of text.
-import ./chart { Island }
 import ./command { Command, DayCount, DayNumber }
-import ./crown
 import ./hint
+import ./instructions
 import ./journal { Help, Journal, has_recorded, keeps_wins }
 import ./picture
 import ./puzzle { Number, Puzzle, sea_of }
-import ./spelling { letter, letters, spell_plan }
+import ./spelling { letter, spell_plan }
 import ./voyage { Boats, Refusal, Voyage }
-
-pub const rules = """
-  THE WINDBLOWN CROWN
-  The crown could be on any shaded island, ▒A▒, but not on a clear one, (A).
-  By day, boats 1 and 2 each sail one passage or stay, and search their island.
-  By night, the crown must hop along a passage that leads downwind, straight or
-  on a slant. Where none does, an eddy may carry it along any passage.
-  Leave it nowhere to be before the days run out.
-  """
-
-const commands = """
-  Commands:
-    A C       send boat 1 to A and boat 2 to C. For several days, type AC BC ...
-    change N A C
-              send them to A and C on day N instead, and keep the other days
-    undo [N]  take back the last day, or the last N
-    restart   take back the whole plan
-    chart     show the chart again
-    winds     list where the crown may hop from each island, night by night
-    hint      suggest the next day, or say where the plan went wrong
-    answer    give away a whole sure capture
-    next      go on to the next archipelago
-    visit N   go to archipelago N. From 10 on, they take a full week
-    journal   list your plans and wins, if you started with --journal FILE
-    help      show the rules and this list
-    quit      leave the game
-  """
 
 pub type Game { current: Puzzle, sailed: Voyage, pub readonly journal: Journal? }
   // The archipelago that's being played is the one that has a sure capture.
@@ -136,7 +108,7 @@ fn Game.carry_out(edit self, order: Command) -> Text {
     :visit(number) => @visit(number)
     :journal =>
       @journal?.listing() else "No journal is being kept. Start with --journal FILE to keep one."
-    :help => "{rules}\n\n{commands}"
+    :help => "{instructions.rules}\n\n{instructions.commands}"
     :quit => "Fair winds!"
   }
 }
@@ -219,46 +191,4 @@ fn Game.visit(edit self, number: Number) -> Text {
   @view()
 }
 
-pub fn Game.view(self) -> Text {
-  days = @sailed.sea.winds.size
-  time = if @sailed.days_left() > 0 {
-    "dawn of day {@sailed.plan.size + 1} of {days}"
-  } else {
-    "after {days} days and nights"
-  }
-
-  parts: List<Text> = [
-    "Archipelago {@current.number}, {time}",
-    picture.shaded_chart(@sailed),
-    standing(@sailed),
-  ]
-  parts.join("\n\n")
-}
-
-// Shows the logbook, and says whether the plan has won, has failed or needs another day.
-fn standing(sailed: Voyage) -> Text {
-  match crown.escape(sailed) {
-    none => """
-      {picture.logbook(sailed)}
-
-      The crown has nowhere left to be. Wherever it began, you have caught it!
-      Type next for another archipelago.
-      """
-    some(trail) if sailed.days_left() == 0 => """
-      {picture.logbook(sailed, trail)}
-
-      The crown can escape this plan: {letters(trail, " → ")}
-      Type undo or restart to try another way.
-      """
-    some(_) => """
-      {picture.logbook(sailed)}
-
-      Boat 1 can search {choices(sailed, sailed.boats().first)}.
-      Boat 2 can search {choices(sailed, sailed.boats().second)}. Where to?
-      """
-  }
-}
-
-fn choices(sailed: Voyage, from: Island) -> Text {
-  letters(sailed.sea.chart.within_a_day(from), " ")
-}
+pub fn Game.view(self) -> Text { picture.screen(@current.number, @sailed) }

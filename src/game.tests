@@ -101,7 +101,7 @@ test "asking for help leaves the plan alone" {
 
 test "help gives the rules, and lists every command" {
   help = reply("help")
-  expect help.starts_with(rules)
+  expect help.starts_with(instructions.rules)
   for name in "change undo restart chart winds hint answer next visit journal help quit".words() {
     expect help.contains("\n  {name} ")
   }

@@ -5,6 +5,7 @@ import cli
 import io
 import ./command
 import ./game { Game }
+import ./instructions { reminder, rules }
 import ./journal_file { JournalFile, Trouble, is_save_in_doubt }
 import ./puzzle { Number }
 
@@ -20,7 +21,6 @@ Options is cli.Cli { archipelago as "NUMBER", journal as "--journal FILE" }
 claim never uses files except [files.read, JournalFile.save]
 claim never uses Console except [show, cli.read, cli.report]
 
-const reminder = "Type an island's letter for each boat, as in A C, or type help."
 const save_warning = "The journal may already have your last change."
 
 fn start(options: Options) -> (Game, JournalFile?) {
@@ -46,7 +46,7 @@ fn play(options: Options) {
 
   var (session, file) = start(options)
   var input = io.stdin()
-  show("{game.rules}\n{reminder}\n\n{session.view()}", session, edit file)
+  show("{rules}\n{reminder}\n\n{session.view()}", session, edit file)
   while input.read_line() is some(line) {
     order = command.parse(line.utf8_lossy()) else {
       show("\n{reminder}", session, edit file)

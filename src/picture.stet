@@ -1,7 +1,8 @@
-// Draws the chart, the plan and the winds as text.
+// Draws the screen as text: the chart, the plan, the winds and the verdict.
 import unicode
 import ./chart { Chart, Island, Spot, Wind }
 import ./crown
+import ./puzzle { Number }
 import ./spelling { letter, letters }
 import ./voyage { Voyage }
 
@@ -10,6 +11,47 @@ const scale = 4
 
 // An island is drawn as 1(A)2 at its widest, so it needs this many columns on each side.
 const margin = 2
+
+// Draws all that the player sees on the morning after the plan's last day.
+pub fn screen(number: Number, sailed: Voyage) -> Text {
+  days = sailed.sea.winds.size
+  time = if sailed.days_left() > 0 {
+    "dawn of day {sailed.plan.size + 1} of {days}"
+  } else {
+    "after {days} days and nights"
+  }
+
+  parts: List<Text> = ["Archipelago {number}, {time}", shaded_chart(sailed), standing(sailed)]
+  parts.join("\n\n")
+}
+
+// Shows the logbook, and says whether the plan has won, has failed or needs another day.
+fn standing(sailed: Voyage) -> Text {
+  match crown.escape(sailed) {
+    none => """
+      {logbook(sailed)}
+
+      The crown has nowhere left to be. Wherever it began, you have caught it!
+      Type next for another archipelago.
+      """
+    some(trail) if sailed.days_left() == 0 => """
+      {logbook(sailed, trail)}
+
+      The crown can escape this plan: {letters(trail, " → ")}
+      Type undo or restart to try another way.
+      """
+    some(_) => """
+      {logbook(sailed)}
+
+      Boat 1 can search {choices(sailed, sailed.boats().first)}.
+      Boat 2 can search {choices(sailed, sailed.boats().second)}. Where to?
+      """
+  }
+}
+
+fn choices(sailed: Voyage, from: Island) -> Text {
+  letters(sailed.sea.chart.within_a_day(from), " ")
+}
 
 table wind_label(wind: Wind) -> Str {
   :north => "↑ north"
@@ -46,7 +88,7 @@ fn layout(waters: Chart) -> List<Spot> {
 }
 
 // Draws the chart as it is on the morning after the plan's last day.
-pub fn shaded_chart(sailed: Voyage) -> Text {
+fn shaded_chart(sailed: Voyage) -> Text {
   spots = layout(sailed.sea.chart)
   var canvas = Canvas {}
   for (from, to) in sailed.sea.chart.passages { canvas.draw_passage(spots[from], spots[to]) }
@@ -65,7 +107,7 @@ pub fn shaded_chart(sailed: Voyage) -> Text {
 
 // Tabulates each day's searches and the wind that follows them. If a trail is given, the crown has
 // a row too.
-pub fn logbook(sailed: Voyage, trail: [Island] = []) -> Text {
+fn logbook(sailed: Voyage, trail: [Island] = []) -> Text {
   days = List.filled_by(sailed.sea.winds.size, day => "{day + 1}")
   var rows: List<List<Text>> = [
     row("Day", days),

@@ -4,10 +4,12 @@ import server/scenarios {
   CommandResult, HostProcess, becomes_true, read_file, run_command, start_command,
 }
 import ../game { Game }
+import ../instructions { rules }
 import ../main
 import ../player { enter }
 import ../puzzle { Number }
 
+// The messages are written out here, so that a change to one is noticed.
 pub const reminder = "Type an island's letter for each boat, as in A C, or type help."
 pub const file_name = "voyages.txt"
 pub const keeping = "--journal {file_name}"
@@ -47,7 +49,7 @@ pub fn view(number: Number, plan: Str = "") -> Text {
 }
 
 // All that a game prints, if these are its first screen and its replies.
-fn transcript(replies: [Text]) -> Text { "{game.rules}\n{reminder}\n\n{replies.join("\n\n")}\n" }
+fn transcript(replies: [Text]) -> Text { "{rules}\n{reminder}\n\n{replies.join("\n\n")}\n" }
 
 pub fn check_replies(arguments: Str, input: Str, replies: [Text]) {
   expect run_command(arguments, input: input) == CommandResult { stdout: transcript(replies) }
