@@ -1,4 +1,6 @@
 // A session of play, which answers each command with some lines of text.
+part game_spec
+
 import ./command { Command, DayCount, DayNumber }
 import ./hint
 import ./instructions
@@ -15,39 +17,18 @@ pub type Game { current: Puzzle, sailed: Voyage, pub readonly journal: Journal? 
   claim if @journal is some(book) { book.last_opened == @current.number }
 
 // Opens an archipelago, with the plan that the journal has for it.
-pub fn Game.new(number: Number, take kept: Journal? = none) -> Game {
-  claim result.current.number == number and result.sailed.plan == kept_plan(old kept, number)
-  claim result.journal?.entries == (old kept)?.entries
+pub fn Game.new(number: Number, take book: Journal? = none) -> Game {
+  claim result.current.number == number and result.sailed.plan == recorded_plan(old book, number)
+  claim result.journal?.entries == (old book)?.entries
 
   current = Puzzle.new(number)
   var sailed = Voyage.new(current.answer.sea)
-  if edit kept is some(book) {
-    book.turn_to(number)
-    if book.entries.get(number) is some(entry) { sailed = entry.sailed }
+  if edit book is some(records) {
+    records.turn_to(number)
+    if records.entries.get(number) is some(entry) { sailed = entry.sailed }
   }
 
-  Game { current, sailed, journal: kept }
-}
-
-spec fn kept_plan(kept: Journal?, number: Number) -> [Boats] {
-  if kept is some(book) { book.plan_in(number) } else { [] }
-}
-
-// What each command leaves of the plan, given the archipelago that's open after it.
-spec fn plan_after(before: Game, order: Command, opened: Number) -> [Boats] {
-  plan = before.sailed.plan
-  match order {
-    // A line is taken whole if all of its days are legal, and otherwise not at all.
-    :sail(days) => if before.sailed.allows(days) { plan + days } else { plan }
-    :change(day, to) if before.sailed.allows_instead(day - 1, to) =>
-      plan[..day - 1] + [to] + plan[day..]
-    :change(_, _) => plan
-    :undo(days) => if days <= plan.size { plan[..plan.size - days] } else { plan }
-    :restart => []
-    :next if opened == before.current.number => plan
-    :next | :visit(_) => kept_plan(before.journal, opened)
-    :chart | :winds | :hint | :answer | :journal | :help | :quit => plan
-  }
+  Game { current, sailed, journal: book }
 }
 
 pub fn Game.obey(edit self, order: Command) -> Text {

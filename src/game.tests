@@ -8,8 +8,8 @@ import ./player { enter }
 //   C   D
 //    \   \
 //     E---F
-fn reply(script: Str, take kept: Journal? = none) -> Text {
-  var session = Game.new(1, kept), last = ""
+fn reply(script: Str, take book: Journal? = none) -> Text {
+  var session = Game.new(1, book), last = ""
   for line in script.split(';') { last = enter(edit session, line) }
   last
 }

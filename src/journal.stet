@@ -38,7 +38,7 @@ pub spec fn Entry.is_true(self) -> Bool {
 pub spec fn keeps_wins(before: Journal, after: Journal) -> Bool {
   every number, entry in before.entries {
     if entry.win is not none {
-      after.entries.get(number) is some(kept) and kept.win == entry.win and kept.help == entry.help
+      after.entries.get(number) is some(now) and now.win == entry.win and now.help == entry.help
     }
   }
 }

@@ -2,9 +2,9 @@ import ./samples { voyage_in }
 
 // Records each step in archipelago 1, and returns the listing's first line.
 fn first_line(steps: [(Help, Str)]) -> Text {
-  var kept = Journal.new()
-  for (asked, plan) in steps { kept.record(1, asked, voyage_in(1, plan)) }
-  kept.listing().lines()[0]
+  var book = Journal.new()
+  for (asked, plan) in steps { book.record(1, asked, voyage_in(1, plan)) }
+  book.listing().lines()[0]
 }
 
 test "help is the most that was asked for, and outlasts the plan" {
@@ -25,12 +25,12 @@ test "an archipelago with nothing left to keep isn't listed" {
 }
 
 test "the listing goes by rising number, and counts only wins" {
-  var kept = Journal.new()
-  kept.record(10, :unaided, voyage_in(10, "gg"))
-  kept.record(3, :answer, voyage_in(3, "ee be ae aa"))
-  kept.record(1, :unaided, voyage_in(1, "ed cd ad"))
-  kept.record(2, :hint, voyage_in(2, "bc gd"))
-  expect kept.listing() == """
+  var book = Journal.new()
+  book.record(10, :unaided, voyage_in(10, "gg"))
+  book.record(3, :answer, voyage_in(3, "ee be ae aa"))
+  book.record(1, :unaided, voyage_in(1, "ed cd ad"))
+  book.record(2, :hint, voyage_in(2, "bc gd"))
+  expect book.listing() == """
     Archipelago 1: won unaided, ED CD AD
     Archipelago 2: 2 of 4 days planned with hints
     Archipelago 3: won with the answer, EE BE AE AA

@@ -32,8 +32,8 @@ fn start(options: Options) -> (Game, JournalFile?) {
 // Saves first, so that the player is never shown what the journal could still lose.
 fn show(text: Str, session: Game, edit file: JournalFile?) {
   claim before Console.print(_) {
-    if session.journal is some(kept) and old file is not none {
-      JournalFile.save(book: kept) returned _
+    if session.journal is some(latest) and old file is not none {
+      JournalFile.save(book: latest) returned _
     }
   }
 
