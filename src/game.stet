@@ -97,9 +97,12 @@ fn Game.carry_out(edit self, order: Command) -> Text {
 // Plans these days in place of all but the first `kept`, unless one of them is refused.
 fn Game.sail_after(edit self, kept: Size, days: [Boats]) -> Text {
   require kept <= @sailed.plan.size
-  claim if kept == old @sailed.plan.size {
-    @sailed.plan == plan_after(old self, :sail(days), @current.number)
-  }
+  claim @sailed.plan
+    == if (old @sailed).allows_after(kept, days) {
+      (old @sailed.plan)[..kept] + days
+    } else {
+      old @sailed.plan
+    }
 
   var draft = @sailed
   draft.rewind(kept)

@@ -38,12 +38,16 @@ pub spec fn Voyage.begins_with(self, sea: Archipelago, days: [Boats]) -> Bool {
   @sea == sea and days.is_prefix_of(@plan)
 }
 
-// There's time for these days after the plan's own, and each is a day's sail from the one before.
-pub spec fn Voyage.allows(self, days: [Boats]) -> Bool {
-  @plan.size + days.size <= @sea.winds.size and every day in 0..days.size {
-    is_days_sail(@sea.chart, moorings(@sea.harbor, @plan + days, @plan.size + day), days[day])
+// There's time for these days after the plan's first `kept`, and each is a day's sail from the one
+// before.
+pub spec fn Voyage.allows_after(self, kept: Int, days: [Boats]) -> Bool {
+  0 <= kept <= @plan.size and kept + days.size <= @sea.winds.size and every day in 0..days.size {
+    is_days_sail(@sea.chart, moorings(@sea.harbor, @plan[..kept] + days, kept + day), days[day])
   }
 }
+
+// The days can be sailed after the whole plan.
+pub spec fn Voyage.allows(self, days: [Boats]) -> Bool { @allows_after(@plan.size, days) }
 
 // The plan has this day, and the boats could sail to these islands on it, and on to the next day's.
 pub spec fn Voyage.allows_instead(self, day: Int, to: Boats) -> Bool {
