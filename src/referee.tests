@@ -13,15 +13,16 @@ type Screen {
   passages: Set<(Char, Char)> = Set(),
   shaded: Set<Char> = Set(),
   boats: Fleet = ('?', '?'),
+  winds: List<Char>,
 }
 
 fn mark_at(rows: [List<Char>], column: Int, row: Int) -> Char? { (try rows.get(row)).get(column) }
 
-fn read_chart(view: Str) -> Screen {
+fn read_screen(view: Str) -> Screen {
   drawing = view.split_text("\n\n").list()[1]
   expect drawing.count("1") == 1 and drawing.count("2") == 1
   rows = drawing.lines().map(line => line.char_list())
-  var screen = Screen {}
+  var screen = Screen { winds: read_winds(view) }
   for row, marks in rows {
     for column, island in marks {
       if island is not 'A'..='Z' { continue }
@@ -108,21 +109,15 @@ type Position = (Int, Fleet, List<Char>)
 
 // The referee's own record of a game. A trail has a letter for the crown's island on each morning.
 type Referee {
-  screen: Screen,
-  winds: List<Char>,
+  screen: Screen,  // as it was on the first morning
   trails: List<Text>,
   plan: List<Fleet> = [],
   lost: Set<Position> = Set(),
 }
 
-fn Referee.new(view: Str) -> Referee {
-  screen = read_chart(view)
+fn Referee.new(take screen: Screen) -> Referee {
   expect screen.boats.0 == screen.boats.1
-  Referee {
-    screen,
-    winds: read_winds(view),
-    trails: screen.places.keys().map(island => "{island}"),
-  }
+  Referee { trails: screen.places.keys().map(island => "{island}"), screen }
 }
 
 fn Referee.boats(self) -> Fleet { @plan.last() else @screen.boats }
@@ -130,25 +125,26 @@ fn Referee.boats(self) -> Fleet { @plan.last() else @screen.boats }
 fn Referee.sail(edit self, searched: Fleet) {
   day = @plan.size
   @trails.retain(trail => Char(trail[day]) != searched.0 and Char(trail[day]) != searched.1)
-  @trails =
-    @trails.flat_map(trail => @screen.hops(@winds[day], Char(trail[day])).map(to => "{trail}{to}"))
+  @trails = @trails.flat_map(
+    trail => @screen.hops(@screen.winds[day], Char(trail[day])).map(to => "{trail}{to}")
+  )
   @plan.push(searched)
 }
 
 fn Referee.check_view(self, view: Str) {
-  expect read_chart(view) == Screen {
+  expect read_screen(view) == Screen {
     ..@screen,
     shaded: Set.of(@trails.map(trail => Char(trail[@plan.size]))),
     boats: @boats(),
   }
 
   [title, _, logbook, verdict] = view.split_text("\n\n").list() else panic("a part is missing")
-  is_over = @plan.size == @winds.size
+  is_over = @plan.size == @screen.winds.size
   expect title.ends_with(
     if is_over {
-      ", after {@winds.size} days and nights"
+      ", after {@screen.winds.size} days and nights"
     } else {
-      ", dawn of day {@plan.size + 1} of {@winds.size}"
+      ", dawn of day {@plan.size + 1} of {@screen.winds.size}"
     }
   )
 
@@ -169,13 +165,13 @@ fn Referee.check_view(self, view: Str) {
 
 fn Referee.logbook(self, escape: Text?) -> List<List<Text>> {
   var rows: List<List<Text>> = [
-    table_row("Day", List.filled_by(@winds.size, day => "{day + 1}")),
+    table_row("Day", List.filled_by(@screen.winds.size, day => "{day + 1}")),
     table_row("Boat 1", @plan.map(boats => "{boats.0}")),
     table_row("Boat 2", @plan.map(boats => "{boats.1}")),
-    table_row("Night wind", @winds.map(wind => "{wind_name(wind)}")),
+    table_row("Night wind", @screen.winds.map(wind => "{wind_name(wind)}")),
   ]
   if escape is some(trail) {
-    hops = List.filled_by(@winds.size, day => "{Char(trail[day])} to {Char(trail[day + 1])}")
+    hops = List.filled_by(@screen.winds.size, day => "{Char(trail[day])} to {Char(trail[day + 1])}")
     rows.push(table_row("Crown", hops))
   }
 
@@ -183,7 +179,7 @@ fn Referee.logbook(self, escape: Text?) -> List<List<Text>> {
 }
 
 fn Referee.check_forecast(self, forecast: Str) {
-  winds = @winds[@plan.size..]
+  winds = @screen.winds[@plan.size..]
   var rows: List<List<Text>> = [
     table_row("Night", List.filled_by(winds.size, night => "{@plan.size + night + 1}")),
     table_row("Wind", winds.map(wind => "{wind_name(wind)}")),
@@ -195,22 +191,66 @@ fn Referee.check_forecast(self, forecast: Str) {
   expect read_table(forecast) == rows
 }
 
+// Returns the reply that refuses a plan for its earliest fault, or none if the plan is legal.
+fn Referee.refusal_of(self, plan: [Fleet]) -> Text? {
+  var boats = @screen.boats
+  for done, searched in plan {
+    for (boat, from, to) in [(1, boats.0, searched.0), (2, boats.1, searched.1)] {
+      if @screen.within_reach(from).has(to) { continue }
+      reason = if @screen.places.has(to) {
+        "On day {done + 1}, boat {boat} has no passage from {from} to {to}."
+      } else {
+        "There is no island {to}."
+      }
+
+      return "{reason} The plan is unchanged."
+    }
+
+    boats = searched
+  }
+
+  none
+}
+
 // Every island that isn't offered to a boat is refused.
 fn Referee.check_refusals(self, edit session: Game) {
   (first, second) = @boats()
   for to in @screen.places.keys() {
-    for (boat, from, line) in [(1, first, "{to} {second}"), (2, second, "{first} {to}")] {
-      if @screen.within_reach(from).has(to) { continue }
-      reason = "On day {@plan.size + 1}, boat {boat} has no passage from {from} to {to}."
-      expect enter(edit session, line) == "{reason} The plan is unchanged."
+    for searched in [(to, second), (first, to)] {
+      refusal = @refusal_of(@plan + [searched]) else continue
+      expect enter(edit session, "{searched.0} {searched.1}") == refusal
     }
   }
+}
+
+// Types a legal day and follows it. Returns the view that the game then showed.
+fn Referee.check_day(edit self, edit session: Game, searched: Fleet) -> Text {
+  view = enter(edit session, "{searched.0} {searched.1}")
+  @sail(searched)
+  @check_view(view)
+  view
+}
+
+// Types a change to one of the plan's days, and follows it if the plan is still legal.
+fn Referee.check_change(edit self, edit session: Game, day: Int, to: Fleet) {
+  var plan = copy @plan
+  plan[day - 1] = to
+  reply = enter(edit session, "change {day} {to.0} {to.1}")
+  if @refusal_of(plan) is some(refusal) {
+    expect reply == refusal
+  } else {
+    self = Referee(@screen)
+    for searched in plan { @sail(searched) }
+    expect reply == session.view()
+  }
+
+  @check_view(session.view())
 }
 
 fn Referee.after(self, position: Position, searched: Fleet) -> Position {
   (day, _, shaded) = position
   missed = shaded.filter(island => island != searched.0 and island != searched.1)
-  var landed = missed.flat_map(island => @screen.hops(@winds[day], island)).sorted()
+  var landed = missed.flat_map(island => @screen.hops(@screen.winds[day], island)).sorted()
   landed.dedup()
   (day + 1, searched, landed)
 }
@@ -222,7 +262,7 @@ fn Referee.can_win(edit self, position: Position) -> Bool {
   if shaded.is_empty() { return true }
 
   // Two boats can't search three islands on the last day.
-  if day == @winds.size or day == @winds.size - 1 and shaded.size > 2 { return false }
+  if day == @screen.winds.size or day == @screen.winds.size - 1 and shaded.size > 2 { return false }
   if @lost.has(position) { return false }
   for first in @screen.within_reach(boats.0) {
     for second in @screen.within_reach(boats.1) {
@@ -247,7 +287,7 @@ fn Referee.check_hint(edit self, session: Game, views: [Text], hint: Str) {
   if @trails.is_empty() {
     expect hint == "You have already caught the crown."
   } else if hint.starts_with("Try") {
-    [first, second] = capitals(hint.trim_prefix("Try")) else panic("a hint names two islands")
+    (first, second) = read_day(hint.trim_prefix("Try"))
     expect hint == "Try boat 1 at {first} and boat 2 at {second}."
     expect @screen.within_reach(@boats().0).has(first)
     expect @screen.within_reach(@boats().1).has(second)
@@ -263,10 +303,10 @@ fn Referee.check_hint(edit self, session: Game, views: [Text], hint: Str) {
 }
 
 // The answer wins from day 1, whatever has been planned since.
-fn check_answer(edit session: Game, first_view: Str) {
+fn check_answer(edit session: Game, opening: Screen) {
   (_, some(days)) = enter(edit session, "answer").cut(':') else panic("no answer is shown")
-  var referee = Referee(first_view), replay = copy session
-  for day in days.words() { referee.sail((Char(day[0]), Char(day[1]))) }
+  var referee = Referee(opening), replay = copy session
+  for day in days.words() { referee.sail(read_day(day)) }
   expect referee.trails.is_empty()
 
   _ = enter(edit replay, "restart")
@@ -278,42 +318,47 @@ type Ending { is_won: Bool, last_hint: Text }
 // Plays a whole plan. On a careless day, the boats sail at random.
 fn play_and_check(number: Int, carelessness: F64) -> Ending {
   var session = Game.new(number), rng = random.new(number), view = session.view()
-  var referee = Referee(view)
+  var referee = Referee(read_screen(view))
   var views: List<Text> = [view]
   expect view.starts_with("Archipelago {number}, ")
   referee.check_view(view)
-  while referee.plan.size < referee.winds.size {
+  while referee.plan.size < referee.screen.winds.size {
     referee.check_forecast(enter(edit session, "winds"))
     referee.check_refusals(edit session)
     hint = enter(edit session, "hint")
     referee.check_hint(session, views, hint)
     is_hinted = hint.starts_with("Try") and not rng.chance(carelessness)
     searched = if is_hinted {
-      capitals(hint.trim_prefix("Try"))
+      read_day(hint.trim_prefix("Try"))
     } else {
       random_day(edit rng, view)
     }
 
-    view = enter(edit session, "{searched[0]} {searched[1]}")
-    referee.sail((searched[0], searched[1]))
-    referee.check_view(view)
+    view = referee.check_day(edit session, searched)
     views.push(view)
   }
 
   last_hint = enter(edit session, "hint")
   referee.check_hint(session, views, last_hint)
-  check_answer(edit session, views[0])
+  check_answer(edit session, referee.screen)
   expect enter(edit session, "restart") == views[0]
   Ending { is_won: referee.trails.is_empty(), last_hint }
 }
 
 fn capitals(text: Str) -> List<Char> { text.char_list().filter(mark => mark is 'A'..='Z') }
 
-fn random_day(edit rng: random.Rng, view: Str) -> List<Char> {
+// The text has to name just two islands, with boat 1's first.
+fn read_day(text: Str) -> Fleet {
+  [first, second] = capitals(text) else panic("a day names two islands")
+  (first, second)
+}
+
+fn random_day(edit rng: random.Rng, view: Str) -> Fleet {
   offers = view.split_text("can search").list()
-  offers[1..].map(
+  picks = offers[1..].map(
     offer => rng.choice(capitals(offer.cut('.').0)) else panic("a boat is offered nothing")
   )
+  (picks[0], picks[1])
 }
 
 test "following the hints always wins" { expect play_and_check(each(1..=30), 0.0).is_won }
@@ -334,55 +379,10 @@ test "any archipelago passes the referee" (number: Number) {
   _ = play_and_check(number, 0.1)
 }
 
-// Returns the referee of the same archipelago once this plan has been sailed from day 1.
-fn Referee.replayed(self, plan: [Fleet]) -> Referee {
-  var referee = Referee {
-    screen: @screen,
-    winds: @winds,
-    trails: @screen.places.keys().map(island => "{island}"),
-  }
-
-  for searched in plan { referee.sail(searched) }
-  referee
-}
-
-// Says why a plan isn't legal, going by its earliest fault.
-fn Screen.fault_in(self, plan: [Fleet]) -> Text? {
-  var boats = @boats
-  for done, searched in plan {
-    for (boat, from, to) in [(1, boats.0, searched.0), (2, boats.1, searched.1)] {
-      if not @places.has(to) { return "There is no island {to}." }
-      if not @within_reach(from).has(to) {
-        return "On day {done + 1}, boat {boat} has no passage from {from} to {to}."
-      }
-    }
-
-    boats = searched
-  }
-
-  none
-}
-
-// Types a change to one of the plan's days, and follows it if the plan is still legal.
-fn Referee.check_change(edit self, edit session: Game, day: Int, to: Fleet) {
-  var plan = copy @plan
-  plan[day - 1] = to
-  reply = enter(edit session, "change {day} {to.0} {to.1}")
-  if @screen.fault_in(plan) is some(reason) {
-    expect reply == "{reason} The plan is unchanged."
-  } else {
-    self = @replayed(plan)
-    expect reply == session.view()
-  }
-
-  @check_view(session.view())
-}
-
 test "every change to an unfinished, a failed and a winning plan passes the referee" {
-  var session = Game.new(1), referee = Referee(session.view())
+  var session = Game.new(1), referee = Referee(read_screen(session.view()))
   for day in each("ED", "ED CD", "ED CF AD", "ED CD AD").words() {
-    _ = enter(edit session, day)
-    referee.sail((Char(day[0]), Char(day[1])))
+    _ = referee.check_day(edit session, read_day(day))
   }
 
   // There's no island G.
@@ -399,11 +399,12 @@ test "every change to an unfinished, a failed and a winning plan passes the refe
 // Plans a day at a time, and tries a few changes after each. Most of them are within reach on their
 // own morning, so it's the next day that decides.
 fn change_and_check(number: Int) {
-  var session = Game.new(number), rng = random.new(number), referee = Referee(session.view())
-  while referee.plan.size < referee.winds.size {
+  var session = Game.new(number)
+  var rng = random.new(number)
+  var referee = Referee(read_screen(session.view()))
+  while referee.plan.size < referee.screen.winds.size {
     searched = random_day(edit rng, session.view())
-    _ = enter(edit session, "{searched[0]} {searched[1]}")
-    referee.sail((searched[0], searched[1]))
+    _ = referee.check_day(edit session, searched)
     for _ in 0..4 {
       done = rng.below(referee.plan.size)
       from = referee.plan[..done].last() else referee.screen.boats
