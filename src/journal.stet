@@ -22,12 +22,13 @@ pub type Journal { pub readonly last_opened: Number, pub readonly entries: Map<N
   // Every plan belongs to the archipelago that it's listed under.
   claim every number, entry in @entries { entry.sailed.sea == sea_of(number) }
   // Every win is a sure capture of that archipelago, and no plan wins without one.
-  claim every _, entry in @entries { entry.is_true() }
+  claim every _, entry in @entries { entry.has_correct_win() }
   // Only archipelagos with a planned day, help or a win are listed.
   claim every _, entry in @entries { not entry.is_blank() }
   claim every method { keeps_wins(old self, self) }
 
-pub spec fn Entry.is_true(self) -> Bool {
+// A win has to be a sure capture of the same archipelago, and a plan that wins has to have one.
+pub spec fn Entry.has_correct_win(self) -> Bool {
   match @win {
     some(capture) => capture.sea == @sailed.sea and is_sure_capture(capture)
     none => not is_sure_capture(@sailed)

@@ -76,7 +76,7 @@ type Days = listed(List<Boats>) | too_many
 
 fn check_entry(fields: Fields) -> Entry {
   claim if succeeds {
-    result.sailed.sea == sea_of(fields.number) and result.is_true()
+    result.sailed.sea == sea_of(fields.number) and result.has_correct_win()
   }
 
   sea = sea_of(fields.number)

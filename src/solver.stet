@@ -1,5 +1,5 @@
 // Finds the quickest sure capture, by a breadth-first search over the boats and the shading.
-part proofs/solver, proofs/courses
+part proofs/no_missed_win, proofs/no_false_win
 
 import ./chart { Chart, Island, is_hop }
 import ./crown { could_reach, is_sure_capture }
@@ -67,7 +67,7 @@ fn search(sailed: Voyage) -> List<Boats>? {
   claim if result is some(days) { is_winning(days, sailed) }
 
   start = Course { days: [], shade: shade_of(crown.shaded(sailed)) }
-  proof starts_true(sailed, start)
+  proof start_holds_crown(sailed, start)
   proof voyage.boats_stay_on_chart(sailed, sailed.plan.size)
   var frontier: Frontier = Map()
   frontier[sailed.boats()] = [start]
@@ -79,7 +79,7 @@ fn search(sailed: Voyage) -> List<Boats>? {
 
   for day in sailed.plan.size..sailed.sea.winds.size {
     invariant all_take(frontier, day - sailed.plan.size)
-    invariant all_true(frontier, sailed)
+    invariant all_sail_and_hold_crown(frontier, sailed)
     invariant every capture: Voyage {
       if wins_from(sailed, capture) {
         day <= capture.plan.size and keeps_up(frontier, capture, day)
@@ -112,7 +112,9 @@ fn winning_days(frontier: Frontier) -> List<Boats>? {
   }
 
   claim every sailed: Voyage {
-    if result is some(days) and all_true(frontier, sailed) { is_winning(days, sailed) }
+    if result is some(days) and all_sail_and_hold_crown(frontier, sailed) {
+      is_winning(days, sailed)
+    }
   }
 
   for _, courses in frontier {
@@ -139,8 +141,8 @@ fn next_day(sea: Archipelago, day: Size, frontier: Frontier) -> Frontier {
   claim every sailed: Voyage {
     if sailed.sea == sea
         and all_take(frontier, day - sailed.plan.size)
-        and all_true(frontier, sailed) {
-      all_true(result, sailed)
+        and all_sail_and_hold_crown(frontier, sailed) {
+      all_sail_and_hold_crown(result, sailed)
     }
   }
 
@@ -183,11 +185,11 @@ fn next_day(sea: Archipelago, day: Size, frontier: Frontier) -> Frontier {
   prove every sailed: Voyage {
     if sailed.sea == sea
         and all_take(frontier, day - sailed.plan.size)
-        and all_true(frontier, sailed) {
-      all_true(next, sailed)
+        and all_sail_and_hold_crown(frontier, sailed) {
+      all_sail_and_hold_crown(next, sailed)
     }
   } by {
-    all_stay_true(frontier, next, sailed, day, landings)
+    all_hold_crown_overnight(frontier, next, sailed, day, landings)
   }
 
   next

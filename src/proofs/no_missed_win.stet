@@ -6,10 +6,10 @@ part of solver
 // On this morning, some course is at least as well placed as the other voyage.
 spec fn keeps_up(frontier: Frontier, other: Voyage, day: Int) -> Bool {
   frontier.get(moorings(other.sea.harbor, other.plan, day)) is some(courses)
-    and any course in courses { is_reached(course.shade, other, day) }
+    and any course in courses { shades_only_reachable(course.shade, other, day) }
 }
 
-spec fn is_reached(shade: Shade, other: Voyage, day: Int) -> Bool {
+spec fn shades_only_reachable(shade: Shade, other: Voyage, day: Int) -> Bool {
   every island in 0..64 {
     if has_bit(shade, island) { could_reach(other, day, island) }
   }
@@ -60,12 +60,14 @@ spec fn blown_from(landings: [Shade], shade: Shade) -> Shade {
   if has_bit(shade, landings.size - 1) { earlier | last } else { earlier }
 }
 
-proof fn blown_bits(landings: [Shade], shade: Shade, to: Island) {
+proof fn blows_only_landings(landings: [Shade], shade: Shade, to: Island) {
   claim if has_bit(blown_from(landings, shade), to) {
     any from in 0..landings.size { has_bit(shade, from) and has_bit(landings[from], to) }
   }
 
-  if landings.size > 0 { blown_bits(landings[..landings.size - 1], shade, to) }
+  if landings.size > 0 {
+    blows_only_landings(landings[..landings.size - 1], shade, to)
+  }
 }
 
 proof fn wins_in_time(frontier: Frontier, capture: Voyage) {
@@ -75,7 +77,7 @@ proof fn wins_in_time(frontier: Frontier, capture: Voyage) {
   crown.capture_leaves_nowhere(capture)
 }
 
-spec fn are_landings(landings: [Shade], sea: Archipelago, day: Int) -> Bool {
+spec fn lists_only_hops(landings: [Shade], sea: Archipelago, day: Int) -> Bool {
   0 <= day < sea.winds.size and every from in 0..landings.size {
     every to in 0..64 {
       if has_bit(landings[from], to) { is_hop(sea.chart, sea.winds[day], from, to) }
@@ -84,11 +86,17 @@ spec fn are_landings(landings: [Shade], sea: Archipelago, day: Int) -> Bool {
 }
 
 // A shading that's no worse than the other voyage's stays so, if the boats make the same search.
-proof fn one_night(shade: Shade, rival: Shade, other: Voyage, day: Size, landings: [Shade]) {
-  require day < other.plan.size, are_landings(landings, other.sea, day)
-  require is_reached(shade, other, day),
+proof fn shades_only_overnight(
+  shade: Shade,
+  rival: Shade,
+  other: Voyage,
+  day: Size,
+  landings: [Shade],
+) {
+  require day < other.plan.size, lists_only_hops(landings, other.sea, day)
+  require shades_only_reachable(shade, other, day),
     is_within(rival, after_day(shade, other.plan[day], landings))
-  claim is_reached(rival, other, day + 1)
+  claim shades_only_reachable(rival, other, day + 1)
 
   to = other.plan[day]
   missed = shade & ~(bit(to.first) | bit(to.second))
@@ -96,7 +104,7 @@ proof fn one_night(shade: Shade, rival: Shade, other: Voyage, day: Size, landing
   prove every island in 0..64 {
     if has_bit(rival, island) { could_reach(other, day + 1, island) }
   } by {
-    blown_bits(landings, missed, island)
+    blows_only_landings(landings, missed, island)
   }
 }
 
@@ -109,7 +117,7 @@ proof fn keeps_up_overnight(
   landings: [Shade],
 ) {
   require day < other.plan.size,
-    are_landings(landings, other.sea, day),
+    lists_only_hops(landings, other.sea, day),
     keeps_up(frontier, other, day)
   require every from, courses in frontier {
     every to: Boats {
@@ -122,12 +130,13 @@ proof fn keeps_up_overnight(
   from = moorings(other.sea.harbor, other.plan, day)
   to = other.plan[day]
   if frontier.get(from) is some(courses)
-      and courses.first_where(course => is_reached(course.shade, other, day)) is some(course) {
+      and courses.first_where(course => shades_only_reachable(course.shade, other, day))
+        is some(course) {
     if next.get(to) is some(rivals)
         and rivals.first_where(
           rival => is_within(rival.shade, after_day(course.shade, to, landings))
         ) is some(rival) {
-      one_night(course.shade, rival.shade, other, day, landings)
+      shades_only_overnight(course.shade, rival.shade, other, day, landings)
     }
   }
 }

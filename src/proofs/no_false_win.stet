@@ -5,27 +5,27 @@ part of solver
 // After this plan, the crown can only be on an island of this shading.
 spec fn holds_crown(shade: Shade, sea: Archipelago, plan: [Boats]) -> Bool {
   every other: Voyage {
-    if other.begins_with(sea, plan) { has_all_reached(shade, other, plan.size) }
+    if other.begins_with(sea, plan) { shades_all_reachable(shade, other, plan.size) }
   }
 }
 
-spec fn has_all_reached(shade: Shade, other: Voyage, day: Int) -> Bool {
+spec fn shades_all_reachable(shade: Shade, other: Voyage, day: Int) -> Bool {
   every island: Island {
     if could_reach(other, day, island) { has_bit(shade, island) }
   }
 }
 
 // The course can be sailed after the plan so far, leaves the boats here, and hasn't lost the crown.
-spec fn is_true(course: Course, sailed: Voyage, boats: Boats) -> Bool {
+spec fn sails_and_holds_crown(course: Course, sailed: Voyage, boats: Boats) -> Bool {
   plan = sailed.plan + course.days
   sailed.allows(course.days)
     and moorings(sailed.sea.harbor, plan, plan.size) == boats
     and holds_crown(course.shade, sailed.sea, plan)
 }
 
-spec fn all_true(frontier: Frontier, sailed: Voyage) -> Bool {
+spec fn all_sail_and_hold_crown(frontier: Frontier, sailed: Voyage) -> Bool {
   every boats, courses in frontier {
-    every course in courses { is_true(course, sailed, boats) }
+    every course in courses { sails_and_holds_crown(course, sailed, boats) }
   }
 }
 
@@ -62,7 +62,7 @@ spec fn all_follow(next: Frontier, frontier: Frontier, waters: Chart, landings: 
   }
 }
 
-spec fn has_every_hop(landings: [Shade], sea: Archipelago, day: Int) -> Bool {
+spec fn lists_all_hops(landings: [Shade], sea: Archipelago, day: Int) -> Bool {
   0 <= day < sea.winds.size
     and landings.size == sea.chart.spots.size
     and every from in 0..landings.size {
@@ -72,47 +72,45 @@ spec fn has_every_hop(landings: [Shade], sea: Archipelago, day: Int) -> Bool {
     }
 }
 
-proof fn starts_true(sailed: Voyage, start: Course) {
-  require start.days.is_empty(), has_all_reached(start.shade, sailed, sailed.plan.size)
-  claim is_true(start, sailed, sailed.boats())
+proof fn start_holds_crown(sailed: Voyage, start: Course) {
+  require start.days.is_empty(), shades_all_reachable(start.shade, sailed, sailed.plan.size)
+  claim sails_and_holds_crown(start, sailed, sailed.boats())
 
   prove every other: Voyage {
     if other.begins_with(sailed.sea, sailed.plan) {
-      has_all_reached(start.shade, other, sailed.plan.size)
+      shades_all_reachable(start.shade, other, sailed.plan.size)
     }
   } by {
     crown.later_days_change_nothing(sailed, other, sailed.plan.size)
   }
 }
 
-proof fn every_landing_is_blown(landings: [Shade], shade: Shade, to: Island) {
+proof fn blows_all_landings(landings: [Shade], shade: Shade, to: Island) {
   claim every from in 0..landings.size {
     if has_bit(shade, from) and has_bit(landings[from], to) {
       has_bit(blown_from(landings, shade), to)
     }
   }
 
-  if landings.size > 0 {
-    every_landing_is_blown(landings[..landings.size - 1], shade, to)
-  }
+  if landings.size > 0 { blows_all_landings(landings[..landings.size - 1], shade, to) }
 }
 
-proof fn holds_overnight(shade: Shade, other: Voyage, day: Size, landings: [Shade]) {
+proof fn shades_all_overnight(shade: Shade, other: Voyage, day: Size, landings: [Shade]) {
   require day < other.plan.size,
-    has_every_hop(landings, other.sea, day),
-    has_all_reached(shade, other, day)
-  claim has_all_reached(after_day(shade, other.plan[day], landings), other, day + 1)
+    lists_all_hops(landings, other.sea, day),
+    shades_all_reachable(shade, other, day)
+  claim shades_all_reachable(after_day(shade, other.plan[day], landings), other, day + 1)
 
   to = other.plan[day]
   missed = shade & ~(bit(to.first) | bit(to.second))
   prove every island: Island {
     if could_reach(other, day + 1, island) { has_bit(blown_from(landings, missed), island) }
   } by {
-    every_landing_is_blown(landings, missed, island)
+    blows_all_landings(landings, missed, island)
   }
 }
 
-proof fn stays_true(
+proof fn holds_crown_overnight(
   course: Course,
   longer: Course,
   sailed: Voyage,
@@ -121,44 +119,45 @@ proof fn stays_true(
   day: Size,
   landings: [Shade],
 ) {
-  require day == sailed.plan.size + course.days.size, has_every_hop(landings, sailed.sea, day)
-  require is_true(course, sailed, from),
+  require day == sailed.plan.size + course.days.size, lists_all_hops(landings, sailed.sea, day)
+  require sails_and_holds_crown(course, sailed, from),
     is_days_sail(sailed.sea.chart, from, to),
     follows(longer, course, to, landings)
-  claim is_true(longer, sailed, to)
+  claim sails_and_holds_crown(longer, sailed, to)
 
   prove every other: Voyage {
     if other.begins_with(sailed.sea, sailed.plan + longer.days) {
-      has_all_reached(longer.shade, other, day + 1)
+      shades_all_reachable(longer.shade, other, day + 1)
     }
   } by {
-    holds_overnight(course.shade, other, day, landings)
+    shades_all_overnight(course.shade, other, day, landings)
   }
 }
 
-proof fn all_stay_true(
+proof fn all_hold_crown_overnight(
   frontier: Frontier,
   next: Frontier,
   sailed: Voyage,
   day: Size,
   landings: [Shade],
 ) {
-  require all_take(frontier, day - sailed.plan.size), has_every_hop(landings, sailed.sea, day)
-  require all_true(frontier, sailed), all_follow(next, frontier, sailed.sea.chart, landings)
-  claim all_true(next, sailed)
+  require all_take(frontier, day - sailed.plan.size), lists_all_hops(landings, sailed.sea, day)
+  require all_sail_and_hold_crown(frontier, sailed),
+    all_follow(next, frontier, sailed.sea.chart, landings)
+  claim all_sail_and_hold_crown(next, sailed)
 
   prove every to, rivals in next {
     every rival in rivals {
       every from, courses in frontier {
         every course in courses {
           if is_days_sail(sailed.sea.chart, from, to) and follows(rival, course, to, landings) {
-            is_true(rival, sailed, to)
+            sails_and_holds_crown(rival, sailed, to)
           }
         }
       }
     }
   } by {
-    stays_true(course, rival, sailed, from, to, day, landings)
+    holds_crown_overnight(course, rival, sailed, from, to, day, landings)
   }
 }
 
