@@ -1,5 +1,5 @@
 // Finds the quickest sure capture, by a breadth-first search over the boats and the shading.
-part proofs/no_missed_win, proofs/no_false_win
+part proofs/terms, proofs/no_missed_win, proofs/no_false_win
 
 import ./chart { Chart, Island, is_hop }
 import ./crown { could_reach, is_sure_capture }

@@ -1,17 +1,59 @@
 // Why a plan that the search finds is a sure capture. Each course is made of legal days, and its
 // shading holds every island where the crown could be after them. So one that shades nothing wins.
+//
+// This direction needs a course to shade all the islands that the crown could reach, and
+// no_missed_win.stet needs it to shade only those. Both files begin with the same four steps, whose
+// names have `all` here and `only` there.
 part of solver
+
+// On this morning, every island where the crown could be is shaded.
+spec fn shades_all_reachable(shade: Shade, other: Voyage, day: Int) -> Bool {
+  every island: Island {
+    if could_reach(other, day, island) { has_bit(shade, island) }
+  }
+}
+
+// Every legal hop on this night is listed as a landing.
+spec fn lists_all_hops(landings: [Shade], sea: Archipelago, day: Int) -> Bool {
+  0 <= day < sea.winds.size
+    and landings.size == sea.chart.spots.size
+    and every from in 0..landings.size {
+      every to: Island {
+        if is_hop(sea.chart, sea.winds[day], from, to) { has_bit(landings[from], to) }
+      }
+    }
+}
+
+proof fn blows_all_landings(landings: [Shade], shade: Shade, to: Island) {
+  claim every from in 0..landings.size {
+    if has_bit(shade, from) and has_bit(landings[from], to) {
+      has_bit(blown_from(landings, shade), to)
+    }
+  }
+
+  if landings.size > 0 { blows_all_landings(landings[..landings.size - 1], shade, to) }
+}
+
+// A shading that holds the other voyage's crown still does, if the boats make the same search.
+proof fn shades_all_overnight(shade: Shade, other: Voyage, day: Size, landings: [Shade]) {
+  require day < other.plan.size,
+    lists_all_hops(landings, other.sea, day),
+    shades_all_reachable(shade, other, day)
+  claim shades_all_reachable(after_day(shade, other.plan[day], landings), other, day + 1)
+
+  to = other.plan[day]
+  missed = shade & ~(bit(to.first) | bit(to.second))
+  prove every island: Island {
+    if could_reach(other, day + 1, island) { has_bit(blown_from(landings, missed), island) }
+  } by {
+    blows_all_landings(landings, missed, island)
+  }
+}
 
 // After this plan, the crown can only be on an island of this shading.
 spec fn holds_crown(shade: Shade, sea: Archipelago, plan: [Boats]) -> Bool {
   every other: Voyage {
     if other.begins_with(sea, plan) { shades_all_reachable(shade, other, plan.size) }
-  }
-}
-
-spec fn shades_all_reachable(shade: Shade, other: Voyage, day: Int) -> Bool {
-  every island: Island {
-    if could_reach(other, day, island) { has_bit(shade, island) }
   }
 }
 
@@ -62,16 +104,6 @@ spec fn all_follow(next: Frontier, frontier: Frontier, waters: Chart, landings: 
   }
 }
 
-spec fn lists_all_hops(landings: [Shade], sea: Archipelago, day: Int) -> Bool {
-  0 <= day < sea.winds.size
-    and landings.size == sea.chart.spots.size
-    and every from in 0..landings.size {
-      every to: Island {
-        if is_hop(sea.chart, sea.winds[day], from, to) { has_bit(landings[from], to) }
-      }
-    }
-}
-
 proof fn start_holds_crown(sailed: Voyage, start: Course) {
   require start.days.is_empty(), shades_all_reachable(start.shade, sailed, sailed.plan.size)
   claim sails_and_holds_crown(start, sailed, sailed.boats())
@@ -82,31 +114,6 @@ proof fn start_holds_crown(sailed: Voyage, start: Course) {
     }
   } by {
     crown.later_days_change_nothing(sailed, other, sailed.plan.size)
-  }
-}
-
-proof fn blows_all_landings(landings: [Shade], shade: Shade, to: Island) {
-  claim every from in 0..landings.size {
-    if has_bit(shade, from) and has_bit(landings[from], to) {
-      has_bit(blown_from(landings, shade), to)
-    }
-  }
-
-  if landings.size > 0 { blows_all_landings(landings[..landings.size - 1], shade, to) }
-}
-
-proof fn shades_all_overnight(shade: Shade, other: Voyage, day: Size, landings: [Shade]) {
-  require day < other.plan.size,
-    lists_all_hops(landings, other.sea, day),
-    shades_all_reachable(shade, other, day)
-  claim shades_all_reachable(after_day(shade, other.plan[day], landings), other, day + 1)
-
-  to = other.plan[day]
-  missed = shade & ~(bit(to.first) | bit(to.second))
-  prove every island: Island {
-    if could_reach(other, day + 1, island) { has_bit(blown_from(landings, missed), island) }
-  } by {
-    blows_all_landings(landings, missed, island)
   }
 }
 

@@ -1,22 +1,65 @@
 // Why the search misses no capture. Take any plan at all. On each morning, the frontier has a
 // course that leaves the boats where that plan does, and shades no island that the plan has
 // cleared. So when that plan has cleared every island, a course has too.
+//
+// This direction needs a course to shade only islands that the crown could reach, and
+// no_false_win.stet needs it to shade all of them. Both files begin with the same four steps, whose
+// names have `only` here and `all` there.
 part of solver
 
-// On this morning, some course is at least as well placed as the other voyage.
-spec fn keeps_up(frontier: Frontier, other: Voyage, day: Int) -> Bool {
-  frontier.get(moorings(other.sea.harbor, other.plan, day)) is some(courses)
-    and any course in courses { shades_only_reachable(course.shade, other, day) }
-}
-
+// On this morning, the crown could be on every island that's shaded.
 spec fn shades_only_reachable(shade: Shade, other: Voyage, day: Int) -> Bool {
   every island in 0..64 {
     if has_bit(shade, island) { could_reach(other, day, island) }
   }
 }
 
-spec fn all_take(frontier: Frontier, days: Int) -> Bool {
-  every _, courses in frontier { courses.all(course => course.days.size == days) }
+// Every landing that's listed for this night is a legal hop.
+spec fn lists_only_hops(landings: [Shade], sea: Archipelago, day: Int) -> Bool {
+  0 <= day < sea.winds.size and every from in 0..landings.size {
+    every to in 0..64 {
+      if has_bit(landings[from], to) { is_hop(sea.chart, sea.winds[day], from, to) }
+    }
+  }
+}
+
+proof fn blows_only_landings(landings: [Shade], shade: Shade, to: Island) {
+  claim if has_bit(blown_from(landings, shade), to) {
+    any from in 0..landings.size { has_bit(shade, from) and has_bit(landings[from], to) }
+  }
+
+  if landings.size > 0 {
+    blows_only_landings(landings[..landings.size - 1], shade, to)
+  }
+}
+
+// A shading that's no worse than the other voyage's stays so, if the boats make the same search.
+proof fn shades_only_overnight(
+  shade: Shade,
+  rival: Shade,
+  other: Voyage,
+  day: Size,
+  landings: [Shade],
+) {
+  require day < other.plan.size, lists_only_hops(landings, other.sea, day)
+  require shades_only_reachable(shade, other, day),
+    is_within(rival, after_day(shade, other.plan[day], landings))
+  claim shades_only_reachable(rival, other, day + 1)
+
+  to = other.plan[day]
+  missed = shade & ~(bit(to.first) | bit(to.second))
+
+  prove every island in 0..64 {
+    if has_bit(rival, island) { could_reach(other, day + 1, island) }
+  } by {
+    blows_only_landings(landings, missed, island)
+  }
+}
+
+// On this morning, some course is at least as well placed as the other voyage.
+spec fn keeps_up(frontier: Frontier, other: Voyage, day: Int) -> Bool {
+  frontier.get(moorings(other.sea.harbor, other.plan, day)) is some(courses)
+    and any course in courses { shades_only_reachable(course.shade, other, day) }
 }
 
 spec fn has_winner(frontier: Frontier) -> Bool {
@@ -46,66 +89,11 @@ spec fn has_tried(next: Frontier, courses: [Course], to: Boats, landings: [Shade
   every course in courses { covers(next, to, after_day(course.shade, to, landings)) }
 }
 
-spec fn after_day(shade: Shade, to: Boats, landings: [Shade]) -> Shade {
-  blown_from(landings, shade & ~(bit(to.first) | bit(to.second)))
-}
-
-spec fn bit(island: Island) -> Shade {
-  if 0 <= island < 64 { u64(1) <<% island } else { 0 }
-}
-
-spec fn blown_from(landings: [Shade], shade: Shade) -> Shade {
-  last = landings.last() else return 0
-  earlier = blown_from(landings[..landings.size - 1], shade)
-  if has_bit(shade, landings.size - 1) { earlier | last } else { earlier }
-}
-
-proof fn blows_only_landings(landings: [Shade], shade: Shade, to: Island) {
-  claim if has_bit(blown_from(landings, shade), to) {
-    any from in 0..landings.size { has_bit(shade, from) and has_bit(landings[from], to) }
-  }
-
-  if landings.size > 0 {
-    blows_only_landings(landings[..landings.size - 1], shade, to)
-  }
-}
-
 proof fn wins_in_time(frontier: Frontier, capture: Voyage) {
   require is_sure_capture(capture)
   claim if keeps_up(frontier, capture, capture.plan.size) { has_winner(frontier) }
 
   crown.capture_leaves_nowhere(capture)
-}
-
-spec fn lists_only_hops(landings: [Shade], sea: Archipelago, day: Int) -> Bool {
-  0 <= day < sea.winds.size and every from in 0..landings.size {
-    every to in 0..64 {
-      if has_bit(landings[from], to) { is_hop(sea.chart, sea.winds[day], from, to) }
-    }
-  }
-}
-
-// A shading that's no worse than the other voyage's stays so, if the boats make the same search.
-proof fn shades_only_overnight(
-  shade: Shade,
-  rival: Shade,
-  other: Voyage,
-  day: Size,
-  landings: [Shade],
-) {
-  require day < other.plan.size, lists_only_hops(landings, other.sea, day)
-  require shades_only_reachable(shade, other, day),
-    is_within(rival, after_day(shade, other.plan[day], landings))
-  claim shades_only_reachable(rival, other, day + 1)
-
-  to = other.plan[day]
-  missed = shade & ~(bit(to.first) | bit(to.second))
-
-  prove every island in 0..64 {
-    if has_bit(rival, island) { could_reach(other, day + 1, island) }
-  } by {
-    blows_only_landings(landings, missed, island)
-  }
 }
 
 // The other voyage's day is legal, so it's one of those that were tried.
