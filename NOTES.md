@@ -37,7 +37,7 @@ Play:
   to make room for it.
 - Numbers end at 2^63 - 1. A line with a larger one gets the reminder of what to type, and `next`
   changes nothing in the last archipelago.
-- Commands and letters may be in either case, and an empty line shows the chart again.
+- A line may be in either case and of any length, and an empty one shows the chart again.
 - The game exits with 0 at `quit` or the end of its input, won or not, and with 2 for a wrong argument
   or input that can't be read. If output can't be written, as on a full disk, it plays on, and then
   says so and exits with 101. A closed pipe ends it at once, quietly, with 141.
