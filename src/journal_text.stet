@@ -125,14 +125,14 @@ fn parse_number(digits: [u8]) -> Number? {
   if digits.starts_with("0") { none } else { Number.of(try digits.parse_digits(10)) }
 }
 
-// Reads to the end even if there are too many days, since a line's form is checked before its plan.
 fn parse_days(field: [u8], allowed: Size) -> Days? {
   if field == no_days.bytes { return :listed([]) }
-  var days = List<Boats>()
-  for spelled in field.split(',') {
-    day = try parse_day(spelled)
-    if days.size <= allowed { days.push(day) }
+  var days = List<Boats>(), rest = field.split(',')
+  while days.size <= allowed {
+    spelled = rest.next() else return :listed(days)
+    days.push(try parse_day(spelled))
   }
 
-  if days.size > allowed { :too_many } else { :listed(days) }
+  // The other days are read too, since a line's form is checked before its plan.
+  if (copy rest).all(spelled => parse_day(spelled) is not none) { :too_many } else { none }
 }
